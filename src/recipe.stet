@@ -1,0 +1,131 @@
+// A recipe as its maker supplies it, and the checks that it has to pass before it's assessed.
+import json { Json }
+
+// Every number has a fixed count of decimal places, so that all the arithmetic on them is exact.
+pub type Number = Decimal(6)
+pub type Amount = Number where it >= 0
+pub type Kilograms = Number where it > 0
+pub type Percentage = Decimal(4)
+pub type Percent = Percentage where 0 <= it <= 100
+
+// The `units` in 1 of a Number, and also in 100 of a Percent.
+pub const million = 1_000_000
+
+pub type Name = Text where not it.is_blank(), "can't be blank"
+
+// An international unit has no fixed mass, since that depends on the nutrient's chemical form.
+pub table Unit | symbol: Str | micrograms: Int? {
+  g            | "g"         | 1_000_000
+  mg           | "mg"        | 1_000
+  mcg          | "mcg"       | 1
+  iu           | "IU"        | none
+}
+
+pub Unit is Json { iu as "IU" }
+
+// Energy and nutrients are per kilogram of the ingredient as it's weighed, with its moisture.
+// A value that's missing or none is unknown, which isn't the same as 0.
+pub data Ingredient {
+  name: Name,
+  kg: Kilograms,
+  moisture: Percent,
+  counts_as: Name? = none,  // What a product name may call it, such as "chicken".
+  kcal: Amount? = none,
+  nutrients: Map<Text, Amount?> = Map(),
+}
+
+pub fn Ingredient.is_plain_water(self) -> Bool { @moisture == 100 }
+
+// The percent of each thing in the mix that cooking removes. A loss that's missing is unknown.
+pub data CookingLosses {
+  water: Percent,
+  dry_matter: Percent,
+  energy: Percent? = none,
+  nutrients: Map<Text, Percent?> = Map(),
+}
+
+pub data Recipe {
+  species: Name,
+  batch_kg: Kilograms,     // The weight at mixing, before cooking.
+  units: Map<Text, Unit>,  // The unit in which the analyses give each nutrient.
+  ingredients: List<Ingredient>,
+  cooking_losses: CookingLosses,
+}
+
+pub Recipe is Json
+
+pub type RecipeError =
+  // The sum is none if it overflows.
+  | weights_differ(ingredients_kg: Number?, batch_kg: Kilograms)
+  | no_unit(ingredient: Text, nutrient: Text)
+  | more_than_dry_matter(ingredient: Text, nutrient: Text)
+  | water_is_not_plain(ingredient: Text)
+
+pub RecipeError is Shown {
+  fn text(self) -> Text {
+    match self {
+      :weights_differ(some(sum), batch) =>
+        "the ingredients weigh {number_text(sum)} kg, but the batch is {number_text(batch)} kg"
+      :weights_differ(none, batch) =>
+        "the ingredients weigh far more than the batch, which is {number_text(batch)} kg"
+      :no_unit(ingredient, nutrient) => "{ingredient} lists {nutrient}, which has no unit"
+      :more_than_dry_matter(ingredient, nutrient) =>
+        "{ingredient} has more {nutrient} than dry matter, so its analysis can't be as weighed"
+      :water_is_not_plain(ingredient) =>
+        "{ingredient} is 100% moisture, so it can't have energy or nutrients, or count as anything"
+    }
+  }
+}
+
+pub fn number_text(number: Number) -> Text { number.text().without_trailing_zeros() }
+
+// A recipe that has passed its checks. Nothing else can be assessed.
+pub type Batch { pub readonly recipe: Recipe }
+  // The ingredient weights sum exactly to the batch weight.
+  claim @recipe.ingredients.sum(each => each.kg.units) == @recipe.batch_kg.units
+
+pub fn Batch.new(take recipe: Recipe) -> Batch {
+  claim if succeeds { identical(result.recipe, old recipe) }
+
+  sum = total_kg(recipe.ingredients)
+  if sum != recipe.batch_kg { fail RecipeError.weights_differ(sum, recipe.batch_kg) }
+  for ingredient in recipe.ingredients { check_analysis(ingredient, recipe.units) }
+  Batch { recipe }
+}
+
+// Returns none if the total is too large for a Number.
+fn total_kg(ingredients: [Ingredient]) -> Number? {
+  claim if result is some(total) { total.units == ingredients.sum(each => each.kg.units) }
+
+  var total: Number = 0
+  for ingredient in ingredients { total = try total.checked_add(ingredient.kg) }
+  total
+}
+
+fn check_analysis(ingredient: Ingredient, units: Map<Text, Unit>) {
+  if ingredient.is_plain_water() and not has_only_water(ingredient) {
+    fail RecipeError.water_is_not_plain(ingredient.name)
+  }
+
+  for nutrient, amount in ingredient.nutrients {
+    unit = units.get(nutrient) else fail RecipeError.no_unit(ingredient.name, nutrient)
+    if amount is some(known) and outweighs_dry_matter(known, unit, ingredient.moisture) {
+      fail RecipeError.more_than_dry_matter(ingredient.name, nutrient)
+    }
+  }
+}
+
+fn has_only_water(ingredient: Ingredient) -> Bool {
+  ingredient.counts_as is none
+    and is_nothing(ingredient.kcal)
+    and ingredient.nutrients.all((_, amount) => is_nothing(amount))
+}
+
+fn is_nothing(amount: Amount?) -> Bool { not (amount is some(known) and known > 0) }
+
+// This catches an analysis that's on a dry basis or in the wrong unit, which would overstate it.
+fn outweighs_dry_matter(per_kg: Amount, unit: Unit, moisture: Percent) -> Bool {
+  micrograms = unit.micrograms else return false
+  dry_micrograms_per_kg = (million - moisture.units) * 1_000
+  i128(per_kg.units) * micrograms > i128(dry_micrograms_per_kg) * million
+}

@@ -1,0 +1,87 @@
+import json
+import ./fixtures { stew, with_water }
+
+test "the weights have to sum to the batch weight, to the milligram" {
+  var recipe = stew()
+  expect Batch(recipe).recipe == stew()
+
+  recipe.batch_kg = each(99.999999, 100.000001)
+  expect Batch(recipe) fails RecipeError.weights_differ(100, recipe.batch_kg)
+}
+
+test "a recipe with no ingredients is refused" {
+  expect Batch(Recipe { ..stew(), ingredients: [] }) fails RecipeError.weights_differ(0, 100)
+}
+
+test "weights whose sum overflows are refused" {
+  var recipe = stew()
+  for edit ingredient in recipe.ingredients { ingredient.kg = 9_000_000_000_000 }
+  expect Batch(recipe) fails RecipeError.weights_differ(none, 100)
+}
+
+test "every analysed nutrient needs a unit" {
+  var recipe = stew()
+  recipe.ingredients[1].nutrients["zinc"] = 5
+  expect Batch(recipe) fails RecipeError.no_unit("brown rice", "zinc")
+}
+
+test "a nutrient may be all of the dry matter, but no more" {
+  var recipe = stew()
+  recipe.ingredients[0].nutrients["protein"] = 300
+  _ = Batch(recipe)
+
+  recipe.ingredients[0].nutrients["protein"] = 300.000001
+  expect Batch(recipe) fails RecipeError.more_than_dry_matter("chicken thigh", "protein")
+
+  recipe.units["protein"] = each(Unit.mg, Unit.mcg, Unit.iu)
+  _ = Batch(recipe)
+}
+
+test "plain water needs no analysis, but may have one of zeros" {
+  var recipe = with_water(stew(), 5)
+  _ = Batch(recipe)
+
+  recipe.ingredients[2].kcal = 0
+  recipe.ingredients[2].nutrients["calcium"] = 0
+  _ = Batch(recipe)
+}
+
+test "plain water can't carry energy, a nutrient or a name" {
+  var recipe = with_water(stew(), 5)
+  edit water = recipe.ingredients[2]
+  match each(0..3) {
+    0 => water.kcal = 1
+    1 => water.nutrients["calcium"] = 1
+    else => water.counts_as = "chicken"
+  }
+
+  expect Batch(recipe) fails RecipeError.water_is_not_plain("water")
+}
+
+const oil = `
+  {
+    "species": "cat", "batch_kg": 2.5, "units": {"vitamin E": "IU", "zinc": "mg"},
+    "ingredients": [
+      {"name": "oil", "kg": 2.5, "moisture": 0, "nutrients": {"vitamin E": 12.5, "zinc": null}}
+    ],
+    "cooking_losses": {"water": 0, "dry_matter": 0}
+  }
+  `
+
+test "JSON's null and a missing field are both unknown" {
+  ingredient = json.decode_strict<Recipe>(oil).ingredients[0]
+  expect ingredient.nutrients["vitamin E"] == 12.5
+  expect ingredient.nutrients["zinc"] is none
+  expect ingredient.kcal is none
+}
+
+test "JSON with a number that's out of range or too fine is refused, and not rounded" {
+  (good, bad) = each(
+    (`"kg": 2.5`, `"kg": 0`),
+    (`"kg": 2.5`, `"kg": 2.5000001`),
+    (`"moisture": 0`, `"moisture": 100.1`),
+    ("12.5", "-1"),
+  )
+
+  expect json.decode_strict<Recipe>(oil.replace(good, bad)) fails json.Error { .. }
+}
