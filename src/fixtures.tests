@@ -40,3 +40,7 @@ pub fn with_water(take recipe: Recipe, kg: Kilograms) -> Recipe {
   recipe.batch_kg += kg
   recipe
 }
+
+pub fn batch_of(recipe: Recipe) -> Batch {
+  Batch(recipe) catch _ { panic("the recipe is valid") }
+}

@@ -1,0 +1,109 @@
+// Works out what the cooked food holds, and restates a nutrient by dry weight, by energy or against
+// another nutrient.
+import big { Integer }
+import json { Json }
+import ./fraction { Fraction }
+import ./recipe { Amount, Batch, Ingredient, Name, Number, Percent, Recipe, Unit, million }
+
+// Something that a batch holds, with the unit that it's counted in.
+pub type Measure =
+  | dry_weight  // In kilograms.
+  | energy      // In thousands of kilocalories.
+  | nutrient(name: Name, unit: Unit)
+
+pub Measure is Json {
+  dry_weight as "kg dry weight"
+  energy as "1000 kcal"
+}
+
+// Why the food's content of `measure` can't be stated, or can't be divided by.
+pub data Gap { measure: Measure, cause: Cause }
+
+pub type Cause =
+  | not_analysed  // The recipe doesn't mention this nutrient at all.
+  | unknown_in(ingredients: List<Text>)
+  | unknown_cooking_loss
+  | analysed_in(Unit)  // This can't be converted to the measure's unit.
+  | none_in_food       // Nothing can be stated per zero of something.
+
+// Returns how much `measure` the cooked food has for each unit of `per`.
+pub fn restate(batch: Batch, measure: Measure, per: Measure) -> Fraction {
+  Fraction.of(cooked_total(batch.recipe, measure), cooked_total(batch.recipe, per))
+    else fail Gap { measure: per, cause: :none_in_food }
+}
+
+// Returns the whole batch's content after cooking, times 10^24. That's a million for each of the
+// weight, the analysis, the share that's kept and the change of unit, so nothing is rounded.
+fn cooked_total(recipe: Recipe, measure: Measure) -> Integer {
+  factor = unit_factor(recipe, measure)
+  mixed = mixed_total(recipe.ingredients, measure)
+  loss = cooking_loss(recipe, measure) else fail Gap { measure, cause: :unknown_cooking_loss }
+  mixed.mul_int(million - loss.units).mul_int(factor)
+}
+
+fn mixed_total(ingredients: [Ingredient], measure: Measure) -> Integer {
+  var total = Integer.from_int(0), unknown = List<Text>()
+  for ingredient in ingredients {
+    if per_kg(ingredient, measure) is some(amount) {
+      total = total.add(Integer.from_int(ingredient.kg.units).mul_int(amount.units))
+    } else {
+      unknown.push(ingredient.name)
+    }
+  }
+
+  if not unknown.is_empty() { fail Gap { measure, cause: :unknown_in(unknown) } }
+  total
+}
+
+// Returns none if the value is unknown. Plain water holds nothing, so it needs no analysis.
+fn per_kg(ingredient: Ingredient, measure: Measure) -> Amount? {
+  if ingredient.is_plain_water() { return 0 }
+  match measure {
+    :dry_weight => Number.units(million - ingredient.moisture.units)
+    :energy => ingredient.kcal
+    :nutrient(name, _) => try ingredient.nutrients.get(name)
+  }
+}
+
+fn cooking_loss(recipe: Recipe, measure: Measure) -> Percent? {
+  match measure {
+    :dry_weight => recipe.cooking_losses.dry_matter
+    :energy => recipe.cooking_losses.energy
+    :nutrient(name, _) => try recipe.cooking_losses.nutrients.get(name)
+  }
+}
+
+// Returns how many millionths of the measure's unit are in the unit that the analyses use.
+fn unit_factor(recipe: Recipe, measure: Measure) -> Int {
+  match measure {
+    :dry_weight => million
+    :energy => million / 1_000
+    :nutrient(name, unit) => {
+      analysed = recipe.units.get(name) else fail Gap { measure, cause: :not_analysed }
+      if analysed == unit { return million }
+      (some(from), some(to)) = (analysed.micrograms, unit.micrograms)
+        else fail Gap { measure, cause: :analysed_in(analysed) }
+      from * million / to
+    }
+  }
+}
+
+// The batch after cooking. No verdict depends on these.
+pub data Yield { kg: Fraction, moisture_percent: Fraction? }  // It's none if nothing is left.
+
+pub fn cooked_yield(batch: Batch) -> Yield {
+  losses = batch.recipe.cooking_losses
+  var water = Integer.from_int(0), dry = Integer.from_int(0)
+  for ingredient in batch.recipe.ingredients {
+    kg = Integer.from_int(ingredient.kg.units)
+    water = water.add(kg.mul_int(ingredient.moisture.units))
+    dry = dry.add(kg.mul_int(million - ingredient.moisture.units))
+  }
+
+  water = water.mul_int(million - losses.water.units)
+  whole = water.add(dry.mul_int(million - losses.dry_matter.units))
+  Yield {
+    kg: Fraction.of(whole, Integer.from_int(million.pow(3))) else panic("a million is positive"),
+    moisture_percent: Fraction.of(water.mul_int(100), whole),
+  }
+}
