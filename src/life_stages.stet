@@ -1,0 +1,74 @@
+// Tests a food against a market's nutrient profiles, to find the life stages that it's complete
+// for.
+import json { Json }
+import ./fraction { Fraction }
+import ./nutrition { Gap, Measure, restate }
+import ./recipe { Amount, Batch, Name, Unit }
+
+// Bounds on how much of a nutrient there is for each unit of `per`. If `per` is another nutrient,
+// this is a ratio. A value that equals a bound passes.
+pub data Limit {
+  nutrient: Name,
+  unit: Unit,
+  per: Measure,
+  min: Amount? = none,
+  max: Amount? = none,
+}
+  where min is not none or max is not none, "needs a min or a max",
+    not (min is some(low) and max is some(high) and low > high), "has a min above its max"
+
+pub fn Limit.measure(self) -> Measure { :nutrient(@nutrient, @unit) }
+
+// With no limits, any food would pass as complete.
+pub type Limits = List<Limit> where not it.is_empty(), "can't be empty"
+
+pub data Profile { species: Name, life_stage: Name, limits: Limits }
+
+pub Profile is Json
+
+pub data NutrientBlocker { limit: Limit, problem: NutrientProblem }
+
+pub type NutrientProblem =
+  | below_min(found: Fraction, min: Amount)
+  | above_max(found: Fraction, max: Amount)
+  | unproven(Gap)
+
+pub data StageVerdict { life_stage: Text, blockers: List<NutrientBlocker> }
+
+pub fn StageVerdict.is_permitted(self) -> Bool { @blockers.is_empty() }
+
+// Returns none if the food meets the limit.
+pub fn check_limit(batch: Batch, limit: Limit) -> NutrientProblem? {
+  found = restate(batch, limit.measure(), limit.per) catch gap { return :unproven(gap) }
+  if limit.min is some(min) and found.compare(min) < 0 { return :below_min(found, min) }
+  if limit.max is some(max) and found.compare(max) > 0 { return :above_max(found, max) }
+  none
+}
+
+// Lists every limit that the food misses, in the profile's order.
+pub fn check_stage(batch: Batch, profile: Profile) -> StageVerdict {
+  var blockers = List<NutrientBlocker>()
+  for limit in profile.limits {
+    if check_limit(batch, limit) is some(problem) {
+      blockers.push(NutrientBlocker { limit, problem })
+    }
+  }
+
+  StageVerdict { life_stage: profile.life_stage, blockers }
+}
+
+// A verdict for each life stage that's listed for the food's species, in the order of the list.
+pub type StageVerdicts { pub readonly stages: List<StageVerdict> }
+  claim not @stages.is_empty()
+
+pub fn StageVerdicts.permits_all_stages(self) -> Bool { @stages.all(each => each.is_permitted()) }
+
+// Returns none if there's no profile for the food's species.
+pub fn check_stages(batch: Batch, profiles: [Profile]) -> StageVerdicts? {
+  var stages = List<StageVerdict>()
+  for profile in profiles {
+    if profile.species == batch.recipe.species { stages.push(check_stage(batch, profile)) }
+  }
+
+  if stages.is_empty() { none } else { StageVerdicts { stages } }
+}
