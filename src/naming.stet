@@ -1,0 +1,116 @@
+// Measures the named ingredients' shares of a batch, and tests them against a naming rule.
+import big { Integer }
+import json { Json }
+import ./fraction { Fraction }
+import ./recipe { Batch, Ingredient, Name, Number, Percent }
+
+pub type Wording = Text where it.count("*") == 1, "needs one * where the ingredients go"
+
+// Shares are by weight at mixing, and one that equals its minimum passes.
+pub data NamingRule {
+  style: Name,                        // How a label asks for this rule, such as "dinner".
+  wording: Wording,                   // Such as "* dinner".
+  min_share: Percent,                 // Of the named ingredients together, without plain water.
+  min_share_with_water: Percent = 0,  // The same, of the whole batch.
+  min_share_each: Percent = 0,        // Of each named ingredient, without plain water.
+  heaviest_first: Bool = true,        // Whether the name has to list them in order of weight.
+}
+
+pub NamingRule is Json
+
+// What a product is named after, in the name's order. Each is some ingredients' `counts_as`.
+pub type Named = List<Name> where not it.is_empty() and Set.of(it).size == it.size
+
+pub type Whole = without_water | with_water
+
+pub type NameBlocker =
+  | absent(Name)
+  | too_little(named: List<Name>, whole: Whole, found_percent: Fraction, min: Percent)
+  | out_of_order(lighter: Name, heavier: Name)
+
+pub data NameVerdict { product_name: Text, style: Text, named: Named, blockers: List<NameBlocker> }
+
+pub fn NameVerdict.is_permitted(self) -> Bool { @blockers.is_empty() }
+
+pub fn check_name(batch: Batch, rule: NamingRule, named: Named) -> NameVerdict {
+  NameVerdict {
+    product_name: rule.wording.replace("*", in_words(named)),
+    style: rule.style,
+    named,
+    blockers: name_blockers(batch.recipe.ingredients, rule, named),
+  }
+}
+
+fn name_blockers(ingredients: [Ingredient], rule: NamingRule, named: Named) -> List<NameBlocker> {
+  var blockers = List<NameBlocker>()
+  for name in named {
+    if weight_of(ingredients, [name]) == 0 { blockers.push(:absent(name)) }
+  }
+
+  if not blockers.is_empty() { return blockers }
+
+  check_share(edit blockers, ingredients, named, :without_water, rule.min_share)
+  check_share(edit blockers, ingredients, named, :with_water, rule.min_share_with_water)
+  for name in named {
+    check_share(edit blockers, ingredients, [name], :without_water, rule.min_share_each)
+  }
+
+  if rule.heaviest_first { check_order(edit blockers, ingredients, named) }
+  blockers
+}
+
+fn check_share(
+  edit blockers: List<NameBlocker>,
+  ingredients: [Ingredient],
+  named: [Name],
+  whole: Whole,
+  min: Percent,
+) {
+  found = share_percent(ingredients, named, whole) else panic("a named ingredient is present")
+  if found.compare(Number.units(min.units * 100)) < 0 {
+    blockers.push(:too_little(named, whole, found, min))
+  }
+}
+
+// Ingredients of equal weight may come in either order.
+fn check_order(edit blockers: List<NameBlocker>, ingredients: [Ingredient], named: [Name]) {
+  for at in 1..named.size {
+    if weight_of(ingredients, [named[at - 1]]) < weight_of(ingredients, [named[at]]) {
+      blockers.push(:out_of_order(named[at - 1], named[at]))
+    }
+  }
+}
+
+// Returns the named ingredients' share together, or none if the whole weighs nothing.
+pub fn share_percent(ingredients: [Ingredient], named: [Name], whole: Whole) -> Fraction? {
+  whole_weight = ingredients.sum(each => if whole is :without_water and each.is_plain_water() {
+    0
+  } else {
+    each.kg.units
+  })
+
+  part = Integer.from_int(weight_of(ingredients, named))
+  Fraction.of(part.mul_int(100), Integer.from_int(whole_weight))
+}
+
+// Returns the milligrams of the ingredients that count as any of `named`.
+fn weight_of(ingredients: [Ingredient], named: [Name]) -> Int {
+  ingredients.sum(
+    each => if not each.is_plain_water() and each.counts_as is some(name) and named.has(name) {
+      each.kg.units
+    } else {
+      0
+    }
+  )
+}
+
+// Returns each thing that the food could be named after, in the recipe's order.
+pub fn nameable(batch: Batch) -> List<Name> {
+  Set.of(batch.recipe.ingredients.filter_map(each => each.counts_as)).keys()
+}
+
+// Joins names as in "chicken, lamb and rice".
+pub fn in_words(names: [Text]) -> Text {
+  if names.size < 2 { return names.join("") }
+  "{names[..names.size - 1].join(", ")} and {names[names.size - 1]}"
+}
