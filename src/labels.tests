@@ -1,0 +1,70 @@
+import json
+import ./fixtures { batch_of, stew }
+import ./recipe { Recipe }
+
+// The stew has 300 g of protein for each kg of dry weight, and is 60% chicken and 40% rice.
+const market_json = `
+  {
+    "profiles": [
+      {"species": "dog", "life_stage": "adult",
+       "limits": [{"nutrient": "protein", "unit": "g", "per": "kg dry weight", "min": 180}]},
+      {"species": "dog", "life_stage": "puppy",
+       "limits": [{"nutrient": "protein", "unit": "g", "per": "kg dry weight", "min": 310}]},
+      {"species": "cat", "life_stage": "adult",
+       "limits": [{"nutrient": "protein", "unit": "g", "per": "kg dry weight", "min": 260}]}
+    ],
+    "naming_rules": [
+      {"style": "pure", "wording": "*", "min_share": 95},
+      {"style": "dinner", "wording": "* dinner", "min_share": 50}
+    ]
+  }
+  `
+
+fn market() -> Market { json.decode_strict<Market>(market_json) }
+
+fn permits(label: Label, recipe: Recipe = stew()) -> Bool {
+  check_label(batch_of(recipe), market(), label).is_permitted()
+}
+
+fn name(style: Text, named: Named) -> NameClaim { NameClaim { style, named } }
+
+test "an assessment has every life stage of the species, and every ingredient under every rule" {
+  assessment = assess(batch_of(stew()), market())
+  expect assessment.life_stages.stages.map(each => (each.life_stage, each.is_permitted()))
+    == [("adult", true), ("puppy", false)]
+  expect assessment.names.map(each => (each.product_name, each.is_permitted()))
+    == [("chicken", false), ("chicken dinner", true), ("rice", false), ("rice dinner", false)]
+}
+
+test "a label needs both its name and its life stage" {
+  chicken = name("dinner", ["chicken"])
+  expect permits(Label { name: chicken, complete_for: :stage("adult") })
+  expect not permits(Label { name: chicken, complete_for: :stage("puppy") })
+  expect not permits(Label { name: name("dinner", ["rice"]), complete_for: :stage("adult") })
+  expect permits(Label { name: name("pure", ["chicken", "rice"]) })
+}
+
+test "an all-stages label needs every stage of its own species" {
+  expect not permits(Label { complete_for: :all_stages })
+  expect permits(Label { complete_for: :all_stages }, Recipe { ..stew(), species: "cat" })
+}
+
+test "a claim that the market doesn't list is refused, and doesn't pass untested" {
+  ferret = Recipe { ..stew(), species: "ferret" }
+  expect permits(Label { complete_for: :all_stages }, ferret) fails NotListed.species("ferret")
+  expect assess(batch_of(ferret), market()) fails NotListed.species("ferret")
+  expect permits(Label { complete_for: :stage("senior") }) fails NotListed.life_stage("senior")
+  expect permits(Label { name: name("feast", ["chicken"]) }) fails NotListed.style("feast")
+}
+
+test "a market can't list a life stage or a style twice" {
+  expect json.decode_strict<Market>(market_json.replace("puppy", "adult")) fails json.Error {
+    path: "profiles",
+    ..,
+  }
+
+  expect json.decode_strict<Market>(market_json.replace("pure", "dinner")) fails json.Error {
+    path: "naming_rules",
+    ..,
+  }
+}
