@@ -49,12 +49,18 @@ fn name_blockers(ingredients: [Ingredient], rule: NamingRule, named: Named) -> L
 
   if not blockers.is_empty() { return blockers }
 
-  check_share(edit blockers, ingredients, named, :without_water, rule.min_share)
-  check_share(edit blockers, ingredients, named, :with_water, rule.min_share_with_water)
-  for name in named {
-    check_share(edit blockers, ingredients, [name], :without_water, rule.min_share_each)
+  // For one ingredient these are the same share, so it's tested once, against the higher minimum.
+  if named.size == 1 {
+    higher = max(rule.min_share, rule.min_share_each)
+    check_share(edit blockers, ingredients, named, :without_water, higher)
+  } else {
+    check_share(edit blockers, ingredients, named, :without_water, rule.min_share)
+    for name in named {
+      check_share(edit blockers, ingredients, [name], :without_water, rule.min_share_each)
+    }
   }
 
+  check_share(edit blockers, ingredients, named, :with_water, rule.min_share_with_water)
   if rule.heaviest_first { check_order(edit blockers, ingredients, named) }
   blockers
 }

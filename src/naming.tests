@@ -53,6 +53,13 @@ test "two ingredients reach the minimum together, but each needs its own share" 
   expect named == ["rice"] and min == 3
 }
 
+test "one ingredient's share is reported once, against the higher minimum" {
+  rule = NamingRule { ..flavour, min_share: each(3, 5), min_share_each: 4 }
+  [:too_little(_, _, _, min)] =
+    blockers(mix([("chicken", 2)]), ["chicken"], rule) else panic("there's one blocker")
+  expect min == max(rule.min_share, 4)
+}
+
 test "the heavier ingredient comes first, unless they tie or the rule doesn't care" {
   recipe = mix([("chicken", 20), ("rice", 30), ("lamb", 20)])
   expect blockers(recipe, ["chicken", "rice"]) == [:out_of_order("chicken", "rice")]

@@ -1,0 +1,117 @@
+// Words the library's verdicts for people to read.
+import printf
+import unicode
+import ./labels { Assessment }
+import ./life_stages { NutrientBlocker, StageVerdict, StageVerdicts }
+import ./naming { NameBlocker, NameVerdict, in_words }
+import ./nutrition { Gap, Measure, cooked_yield, restate }
+import ./recipe { Batch, number_text }
+
+pub fn assessment_text(batch: Batch, assessment: Assessment) -> Text {
+  stages = assessment.life_stages
+  [
+    yield_text(batch) + nutrient_table(batch),
+    line("Life stages") + stages.stages.map(stage_text).join("") + all_stages_text(stages),
+    line("Names") + assessment.names.map(name_text).join(""),
+  ].join("\n")
+}
+
+fn yield_text(batch: Batch) -> Text {
+  cooked = cooked_yield(batch)
+  moisture = cooked.moisture_percent else return line("After cooking: nothing is left")
+  line("After cooking: {cooked.kg.text()} kg, with {moisture.text()}% moisture")
+}
+
+fn nutrient_table(batch: Batch) -> Text {
+  var rows: List<List<Text>> = [["Nutrient", "Unit", "Per kg dry weight", "Per 1000 kcal"]]
+  for name, unit in batch.recipe.units {
+    measure = Measure.nutrient(name, unit)
+    rows.push([name, unit.symbol, cell(batch, measure, :dry_weight), cell(batch, measure, :energy)])
+  }
+
+  unicode.format_table(rows, [:left, :left, :right, :right])
+}
+
+fn cell(batch: Batch, measure: Measure, per: Measure) -> Text {
+  restate(batch, measure, per).text() catch gap {
+    if gap.cause is :none_in_food { "undefined" } else { "unknown" }
+  }
+}
+
+fn stage_text(verdict: StageVerdict) -> Text {
+  verdict_text("complete for {verdict.life_stage}", verdict.blockers.map(nutrient_reason))
+}
+
+fn all_stages_text(verdicts: StageVerdicts) -> Text {
+  blocked = verdicts.stages.filter(each => not each.is_permitted())
+  verdict_text("complete for all life stages", blocked.map(blocking_stage_reason))
+}
+
+fn name_text(verdict: NameVerdict) -> Text {
+  verdict_text("\"{verdict.product_name}\"", verdict.blockers.map(name_reason))
+}
+
+fn verdict_text(subject: Str, reasons: [Text]) -> Text {
+  if reasons.is_empty() { return line("  permitted  {subject}") }
+  line("  blocked    {subject}") + reasons.map(reason => line("             - {reason}")).join("")
+}
+
+// Names come from the input files, and one with a line break in it mustn't forge a verdict.
+fn line(text: Str) -> Text { printf.replace_control_chars(text) + "\n" }
+
+fn blocking_stage_reason(stage: StageVerdict) -> Text {
+  nutrients = Set.of(stage.blockers.map(blocker => blocker.limit.nutrient)).keys()
+  "{stage.life_stage} is blocked by {in_words(nutrients)}"
+}
+
+// A value is rounded away from the bound that it misses, so that it never looks as if it met it.
+fn nutrient_reason(blocker: NutrientBlocker) -> Text {
+  limit = blocker.limit
+  unit = "{limit.unit.symbol} per {measure_amount(limit.per)}"
+  match blocker.problem {
+    :below_min(found, min) =>
+      "{limit.nutrient} is {found.text(:floor)} {unit}, below the minimum of {number_text(min)}"
+    :above_max(found, max) =>
+      "{limit.nutrient} is {found.text(:ceiling)} {unit}, above the maximum of {number_text(max)}"
+    :unproven(gap) => "{limit.nutrient} can't be stated in {unit}: {gap_reason(gap)}"
+  }
+}
+
+fn gap_reason(gap: Gap) -> Text {
+  name = measure_name(gap.measure)
+  match gap.cause {
+    :not_analysed => "the recipe has no analysis of {name}"
+    :unknown_in(ingredients) => "{name} is unknown in {in_words(ingredients)}"
+    :unknown_cooking_loss => "the cooking loss of {name} is unknown"
+    :analysed_in(unit) => "{name} is analysed in {unit.symbol}, which doesn't convert"
+    :none_in_food => "the food has no {name}"
+  }
+}
+
+table measure_name(measure: Measure) -> Text {
+  :dry_weight        => "dry matter"
+  :energy            => "energy"
+  :nutrient(name, _) => name
+}
+
+table measure_amount(measure: Measure) -> Text {
+  :dry_weight           => "kg dry weight"
+  :energy               => "1000 kcal"
+  :nutrient(name, unit) => "{unit.symbol} of {name}"
+}
+
+fn name_reason(blocker: NameBlocker) -> Text {
+  match blocker {
+    :absent(name) => "no ingredient counts as {name}"
+    :too_little(named, whole, found, min) => {
+      of = match whole {
+        :without_water => "without water"
+        :with_water => "with water"
+      }
+
+      needed = min.text().without_trailing_zeros()
+      "the share of {in_words(named)} is {found.text(:floor)}% {of}, below the minimum of {needed}%"
+    }
+    :out_of_order(lighter, heavier) => "{lighter} is named before {heavier}, but weighs less"
+  }
+}

@@ -1,0 +1,38 @@
+import ./fixtures { batch_of, stew }
+import ./life_stages { Limit, Profile, check_stage }
+import ./recipe { Recipe }
+
+fn reason(recipe: Recipe, limit: Limit) -> Text {
+  profile = Profile { species: "dog", life_stage: "adult", limits: [limit] }
+  nutrient_reason(check_stage(batch_of(recipe), profile).blockers[0])
+}
+
+const calcium = Limit { nutrient: "calcium", unit: :g, per: :dry_weight, min: 12 }
+
+test "a near miss is never printed as the bound itself" {
+  var recipe = stew()
+  recipe.ingredients[0].nutrients["calcium"] = 9.999999
+  expect reason(recipe, calcium) == "calcium is 11.999 g per kg dry weight, below the minimum of 12"
+
+  recipe.ingredients[0].nutrients["calcium"] = 10.000001
+  expect reason(recipe, Limit { ..calcium, max: 12 })
+    == "calcium is 12.001 g per kg dry weight, above the maximum of 12"
+}
+
+test "each gap says what's missing" {
+  var recipe = stew()
+  expect reason(recipe, Limit { ..calcium, nutrient: "zinc" })
+    == "zinc can't be stated in g per kg dry weight: the recipe has no analysis of zinc"
+  expect reason(recipe, Limit { ..calcium, unit: :iu })
+    .ends_with("calcium is analysed in g, which doesn't convert")
+
+  recipe.cooking_losses.energy = none
+  expect reason(recipe, Limit { ..calcium, per: :energy })
+    == "calcium can't be stated in g per 1000 kcal: the cooking loss of energy is unknown"
+
+  recipe.cooking_losses.nutrients["phosphorus"] = 100
+  expect reason(recipe, Limit { ..calcium, per: :nutrient("phosphorus", :g) })
+    == "calcium can't be stated in g per g of phosphorus: the food has no phosphorus"
+}
+
+expect verdict_text("a\n  permitted  b", ["c"]).lines().size == 2
