@@ -3,18 +3,49 @@ import cli
 import io
 import json { Json }
 import system
-import ./labels { Market }
-import ./recipe { Batch, Recipe }
+import ./labels { Label, Market, NameClaim }
+import ./naming { Named }
+import ./recipe { Batch, Name, Recipe }
 import ./report
 
 // Decides which names and life stages a pet food's label may claim.
 type Command =
   | report(recipe: cli.File, market: cli.File)  // list the claims that are permitted and blocked
+  | label(recipe: cli.File, market: cli.File, LabelOptions)  // decide on one label
 
 Command is cli.Cli
 
+data LabelOptions {
+  named: List<Name>,  // an ingredient in the product's name, in order
+  style: Text?,       // the naming rule that the name follows, such as dinner
+  stage: Text?,       // the life stage that the food is complete for
+  all_stages: Bool,   // the food is complete for all life stages
+}
+  where named.is_empty() == (style is none), "--named and --style go together",
+    Set.of(named).size == named.size, "an ingredient is named twice",
+    stage is none or not all_stages, "choose --stage or --all-stages, and not both",
+    style is not none or stage is not none or all_stages, "give a name or a life stage to check"
+
+LabelOptions is cli.Cli {
+  named as "--named INGREDIENT"
+  style as "--style STYLE"
+  stage as "--stage STAGE"
+}
+
+fn LabelOptions.label(self) -> Label {
+  var label = Label {}
+  if @style is some(style) {
+    label.name = NameClaim { style, named: Named.of(@named) else panic("the options were checked") }
+  }
+
+  if @stage is some(stage) { label.complete_for = :stage(stage) }
+  if @all_stages { label.complete_for = :all_stages }
+  label
+}
+
 table Exit    | code: u8 {
   ok          | 0
+  blocked     | 1
   bad_input   | 2
   output_lost | 3
 }
@@ -50,9 +81,18 @@ fn run_report(recipe_path: Path, market_path: Path) -> Exit {
   :ok
 }
 
+fn run_label(recipe_path: Path, market_path: Path, label: Label) -> Exit {
+  batch = read_batch(recipe_path)
+  market = read_json<Market>(market_path)
+  verdict = labels.check_label(batch, market, label) catch e { fail bad_input(market_path, "{e}") }
+  print(report.label_text(verdict))
+  if verdict.is_permitted() { :ok } else { :blocked }
+}
+
 fn run(command: Command) -> Exit {
   match command {
     :report(recipe, market) => run_report(recipe.path(), market.path())
+    :label(recipe, market, options) => run_label(recipe.path(), market.path(), options.label())
   }
 }
 

@@ -19,6 +19,57 @@ test "the sample's report" with scenarios {
   })
 }
 
+test "the sample may be sold as a complete chicken dinner for puppies" with scenarios {
+  stdout = """
+    The label is permitted
+      permitted  "chicken dinner"
+      permitted  complete for puppy
+
+    """
+  with_tool(() => {
+    expect run_command("label r m --named chicken --style dinner --stage puppy")
+      == CommandResult { stdout }
+  })
+}
+
+test "a blocked label exits with 1, and says what blocks it" with scenarios {
+  stdout = """
+    The label is blocked
+      blocked    "rice and chicken dinner"
+                 - rice is named before chicken, but weighs less
+      permitted  complete for adult
+      permitted  complete for puppy
+      blocked    complete for large-breed puppy
+                 - calcium is 19.695 g per kg dry weight, above the maximum of 18
+                 - DHA can't be stated in mg per 1000 kcal: DHA is unknown in chicken liver
+
+    """
+  with_tool(() => {
+    expect run_command("label r m --named rice --named chicken --style dinner --all-stages")
+      == CommandResult { exit_code: 1, stdout }
+
+    beef = run_command("label r m --named beef --style flavour")
+    expect beef.exit_code == 1 and beef.stdout.ends_with("- no ingredient counts as beef\n")
+  })
+}
+
+test "a label that can't be checked exits with 2" with scenarios {
+  (options, message) = each(
+    ("", "give a name or a life stage"),
+    ("--named chicken --stage puppy", "--named and --style go together"),
+    ("--style dinner", "--named and --style go together"),
+    ("--named rice --named rice --style dinner", "named twice"),
+    ("--stage puppy --all-stages", "not both"),
+    ("--stage senior", "the market has no life stage senior"),
+    ("--named rice --style feast", "the market has no naming rule with the style feast"),
+  )
+
+  with_tool(() => {
+    result = run_command("label r m {options}")
+    expect result.exit_code == 2 and result.stdout == "" and result.stderr.contains(message)
+  })
+}
+
 test "a bad recipe is refused, with the reason" with scenarios {
   (good, bad, message) = each(
     (`"kg": 410`, `"kg": 409.5`, "r: the ingredients weigh 999.5 kg, but the batch is 1000 kg"),

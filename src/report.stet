@@ -1,7 +1,7 @@
 // Words the library's verdicts for people to read.
 import printf
 import unicode
-import ./labels { Assessment }
+import ./labels { Assessment, LabelVerdict }
 import ./life_stages { NutrientBlocker, StageVerdict, StageVerdicts }
 import ./naming { NameBlocker, NameVerdict, in_words }
 import ./nutrition { Gap, Measure, cooked_yield, restate }
@@ -14,6 +14,14 @@ pub fn assessment_text(batch: Batch, assessment: Assessment) -> Text {
     line("Life stages") + stages.stages.map(stage_text).join("") + all_stages_text(stages),
     line("Names") + assessment.names.map(name_text).join(""),
   ].join("\n")
+}
+
+pub fn label_text(verdict: LabelVerdict) -> Text {
+  var text =
+    line(if verdict.is_permitted() { "The label is permitted" } else { "The label is blocked" })
+  if verdict.name is some(name) { text.add(name_text(name)) }
+  for stage in verdict.stages { text.add(stage_text(stage)) }
+  text
 }
 
 fn yield_text(batch: Batch) -> Text {

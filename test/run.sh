@@ -18,6 +18,10 @@ expect_exit() {
 expect_exit 0 "$PROGRAM" report "$sample/recipe.json" "$sample/market.json"
 diff "$sample/report.txt" out
 
+expect_exit 0 "$PROGRAM" label "$sample/recipe.json" "$sample/market.json" \
+  --named chicken --style dinner --stage puppy
+expect_exit 1 "$PROGRAM" label "$sample/recipe.json" "$sample/market.json" --all-stages
+
 expect_exit 2 "$PROGRAM" report missing "$sample/market.json"
 grep -q 'no such file or folder' err
 
