@@ -1,0 +1,165 @@
+// Compares the library with a plain model of the rules, on generated recipes. The model works in
+// small whole numbers, so that values often land exactly on a bound, and calls none of the code.
+import ./fixtures { batch_of }
+import ./labels { Label, Market, NameClaim, check_label }
+import ./life_stages { Limit, Profile }
+import ./naming { Named, NamingRule }
+import ./nutrition { Measure }
+import ./recipe { CookingLosses, Ingredient, Number, Percentage, Recipe }
+
+type Small = Int where 0 <= it <= 4
+type Weight = Int where 1 <= it <= 4
+type Quarters = Int where 0 <= it <= 4
+type SomeQuarters = Int where 1 <= it <= 4
+type Meat = beef | lamb | duck
+
+// Calcium and zinc are in g/kg, and energy is in 1000 kcal/kg.
+data Part { kg: Weight, dry: SomeQuarters, meat: Meat?, calcium: Small, zinc: Small, energy: Small }
+
+// The quarters of each that cooking leaves.
+data Kept { dry: Quarters, calcium: Quarters, zinc: Quarters, energy: Quarters }
+
+type Unknown = zinc_value | zinc_loss | energy_value
+data Food { first: Part, rest: List<Part>, water_kg: Small, kept: Kept, unknown: Unknown? }
+
+fn Food.parts(self) -> List<Part> { [@first] + @rest }
+
+fn percent(quarters: Int) -> Percentage { Percentage(25 * quarters) }
+
+fn Part.ingredient(self) -> Ingredient {
+  Ingredient {
+    name: "part",
+    kg: Number(@kg),
+    moisture: percent(4 - @dry),
+    counts_as: if @meat is some(meat) { meat.name } else { none },
+    kcal: Number(1000 * @energy),
+    nutrients: Map.of_pairs([("calcium", Number(@calcium)), ("zinc", Number(1000 * @zinc))]),
+  }
+}
+
+fn Food.recipe(self) -> Recipe {
+  var ingredients = @parts().map(part => part.ingredient())
+  var losses = CookingLosses {
+    water: 50,
+    dry_matter: percent(4 - @kept.dry),
+    energy: percent(4 - @kept.energy),
+    nutrients: Map.of_pairs([
+      ("calcium", percent(4 - @kept.calcium)),
+      ("zinc", percent(4 - @kept.zinc)),
+    ]),
+  }
+
+  match @unknown {
+    some(:zinc_value) => ingredients[@rest.size].nutrients["zinc"] = none
+    some(:zinc_loss) => losses.nutrients["zinc"] = none
+    some(:energy_value) => ingredients[0].kcal = none
+    none => {}
+  }
+
+  if @water_kg > 0 {
+    ingredients.insert(1, Ingredient { name: "water", kg: Number(@water_kg), moisture: 100 })
+  }
+
+  Recipe {
+    species: "dog",
+    batch_kg: Number(@parts().sum(part => part.kg) + @water_kg),
+    units: Map.of_pairs([("calcium", :g), ("zinc", :mg)]),
+    ingredients,
+    cooking_losses: losses,
+  }
+}
+
+type Thing = calcium | zinc | dry | energy
+
+// Returns sixteenths of a g, a kg or 1000 kcal.
+fn Food.holds(self, thing: Thing) -> Int? {
+  match (thing, @unknown) {
+    (:zinc, some(:zinc_value | :zinc_loss)) | (:energy, some(:energy_value)) => none
+    (:calcium, _) => @parts().sum(part => part.kg * part.calcium * @kept.calcium * 4)
+    (:zinc, _) => @parts().sum(part => part.kg * part.zinc * @kept.zinc * 4)
+    (:energy, _) => @parts().sum(part => part.kg * part.energy * @kept.energy * 4)
+    (:dry, _) => @parts().sum(part => part.kg * part.dry * @kept.dry)
+  }
+}
+
+table measure(thing: Thing) -> Measure {
+  :calcium => :nutrient("calcium", :g)
+  :zinc    => :nutrient("zinc", :g)
+  :dry     => :dry_weight
+  :energy  => :energy
+}
+
+// A minimum or a maximum, in halves of a gram.
+data Bound { is_zinc: Bool, per: Thing, is_min: Bool, halves: Small }
+
+fn Bound.limit(self) -> Limit {
+  amount = Number.units(500_000 * @halves)
+  Limit {
+    nutrient: if @is_zinc { "zinc" } else { "calcium" },
+    unit: :g,
+    per: measure(@per),
+    min: if @is_min { amount } else { none },
+    max: if @is_min { none } else { amount },
+  }
+}
+
+fn Food.meets(self, bound: Bound) -> Bool {
+  amount = @holds(if bound.is_zinc { :zinc } else { :calcium }) else return false
+  base = @holds(bound.per) else return false
+  if base == 0 { return false }
+  if bound.is_min { 2 * amount >= bound.halves * base } else { 2 * amount <= bound.halves * base }
+}
+
+test "life stages and their blockers match the model" (
+  food: Food,
+  first: Bound,
+  rest: List<Bound>,
+) {
+  stages: List<List<Bound>> = [[first], [first] + rest]
+  profiles = [0, 1].map(at => Profile {
+    species: "dog",
+    life_stage: "{at}",
+    limits: stages[at].map(bound => bound.limit()),
+  })
+
+  market = Market { profiles, naming_rules: [] }
+
+  verdict = check_label(batch_of(food.recipe()), market, Label { complete_for: :all_stages })
+  expect verdict.is_permitted() == stages.all(bounds => bounds.all(bound => food.meets(bound)))
+  for at, bounds in stages {
+    missed = bounds.filter(bound => not food.meets(bound))
+    expect verdict.stages[at].blockers.map(blocker => blocker.limit)
+      == missed.map(bound => bound.limit())
+  }
+}
+
+data Shares { together: Quarters, with_water: Quarters, each: Quarters, heaviest_first: Bool }
+
+fn Food.may_be_named(self, meats: [Meat], shares: Shares) -> Bool {
+  weights = meats.map(meat => @parts().filter(part => part.meat == meat).sum(part => part.kg))
+  whole = @parts().sum(part => part.kg)
+  weights.all(kg => kg > 0 and 4 * kg >= shares.each * whole)
+    and 4 * weights.sum() >= shares.together * whole
+    and 4 * weights.sum() >= shares.with_water * (whole + @water_kg)
+    and (not shares.heaviest_first or weights.reversed().is_sorted())
+}
+
+test "names match the model" (food: Food, shares: Shares) {
+  rule = NamingRule {
+    style: "dinner",
+    wording: "* dinner",
+    min_share: percent(shares.together),
+    min_share_with_water: percent(shares.with_water),
+    min_share_each: percent(shares.each),
+    heaviest_first: shares.heaviest_first,
+  }
+
+  market = Market { profiles: [], naming_rules: [rule] }
+  choices: List<List<Meat>> = [[:beef], [:beef, :lamb], [:lamb, :beef], [:duck, :beef, :lamb]]
+  for meats in choices {
+    named = Named.of(meats.map(meat => Text(meat.name))) else panic("they differ")
+    label = Label { name: NameClaim { style: "dinner", named } }
+    expect check_label(batch_of(food.recipe()), market, label).is_permitted()
+      == food.may_be_named(meats, shares)
+  }
+}
