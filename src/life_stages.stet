@@ -2,6 +2,7 @@
 // for.
 import json { Json }
 import ./fraction { Fraction }
+import ./nutrient_rules { is_complete, meets }
 import ./nutrition { Gap, Measure, restate }
 import ./recipe { Amount, Batch, Name, Unit }
 
@@ -39,6 +40,8 @@ pub fn StageVerdict.is_permitted(self) -> Bool { @blockers.is_empty() }
 
 // Returns none if the food meets the limit.
 pub fn check_limit(batch: Batch, limit: Limit) -> NutrientProblem? {
+  claim (result is none) == meets(batch.recipe, limit)
+
   found = restate(batch, limit.measure(), limit.per) catch gap { return :unproven(gap) }
   if limit.min is some(min) and found.compare(min) < 0 { return :below_min(found, min) }
   if limit.max is some(max) and found.compare(max) > 0 { return :above_max(found, max) }
@@ -47,6 +50,13 @@ pub fn check_limit(batch: Batch, limit: Limit) -> NutrientProblem? {
 
 // Lists every limit that the food misses, in the profile's order.
 pub fn check_stage(batch: Batch, profile: Profile) -> StageVerdict {
+  claim result.life_stage == profile.life_stage
+  claim result.is_permitted() == is_complete(batch.recipe, profile)
+
+  // The blockers are exactly the limits that the food misses.
+  claim result.blockers.map(each => each.limit)
+    == profile.limits.filter(limit => not meets(batch.recipe, limit))
+
   var blockers = List<NutrientBlocker>()
   for limit in profile.limits {
     if check_limit(batch, limit) is some(problem) {
@@ -65,6 +75,20 @@ pub fn StageVerdicts.permits_all_stages(self) -> Bool { @stages.all(each => each
 
 // Returns none if there's no profile for the food's species.
 pub fn check_stages(batch: Batch, profiles: [Profile]) -> StageVerdicts? {
+  spec listed = profiles.filter(each => each.species == batch.recipe.species)
+  claim (result is none) == listed.is_empty()
+  claim if result is some(verdicts) {
+    verdicts.stages.size == listed.size and every at in 0..listed.size {
+      verdicts.stages[at].life_stage == listed[at].life_stage
+        and verdicts.stages[at].is_permitted() == is_complete(batch.recipe, listed[at])
+    }
+  }
+
+  // An all-stages claim passes exactly if every listed life stage does.
+  claim if result is some(verdicts) {
+    verdicts.permits_all_stages() == every profile in listed { is_complete(batch.recipe, profile) }
+  }
+
   var stages = List<StageVerdict>()
   for profile in profiles {
     if profile.species == batch.recipe.species { stages.push(check_stage(batch, profile)) }

@@ -3,6 +3,7 @@
 import big { Integer }
 import json { Json }
 import ./fraction { Fraction }
+import ./nutrient_rules { brings, content, is_analysed, is_known }
 import ./recipe { Amount, Batch, Ingredient, Name, Number, Percent, Recipe, Unit, million }
 
 // Something that a batch holds, with the unit that it's counted in.
@@ -28,6 +29,15 @@ pub type Cause =
 
 // Returns how much `measure` the cooked food has for each unit of `per`.
 pub fn restate(batch: Batch, measure: Measure, per: Measure) -> Fraction {
+  claim succeeds
+    == (is_known(batch.recipe, measure)
+      and is_known(batch.recipe, per)
+      and content(batch.recipe, per) > 0)
+  claim if succeeds {
+    result.numerator.value() == content(batch.recipe, measure)
+      and result.denominator.value() == content(batch.recipe, per)
+  }
+
   Fraction.of(cooked_total(batch.recipe, measure), cooked_total(batch.recipe, per))
     else fail Gap { measure: per, cause: :none_in_food }
 }
@@ -35,6 +45,9 @@ pub fn restate(batch: Batch, measure: Measure, per: Measure) -> Fraction {
 // Returns the whole batch's content after cooking, times 10^24. That's a million for each of the
 // weight, the analysis, the share that's kept and the change of unit, so nothing is rounded.
 fn cooked_total(recipe: Recipe, measure: Measure) -> Integer {
+  claim succeeds == is_known(recipe, measure)
+  claim if succeeds { result.value() == content(recipe, measure) }
+
   factor = unit_factor(recipe, measure)
   mixed = mixed_total(recipe.ingredients, measure)
   loss = cooking_loss(recipe, measure) else fail Gap { measure, cause: :unknown_cooking_loss }
@@ -42,6 +55,11 @@ fn cooked_total(recipe: Recipe, measure: Measure) -> Integer {
 }
 
 fn mixed_total(ingredients: [Ingredient], measure: Measure) -> Integer {
+  claim succeeds == is_analysed(ingredients, measure)
+  claim if succeeds {
+    result.value() == ingredients.sum(each => brings(each, measure))
+  }
+
   var total = Integer.from_int(0), unknown = List<Text>()
   for ingredient in ingredients {
     if per_kg(ingredient, measure) is some(amount) {
