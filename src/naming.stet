@@ -2,6 +2,9 @@
 import big { Integer }
 import json { Json }
 import ./fraction { Fraction }
+import ./name_rules {
+  earns_name, is_at_least, is_heaviest_first, named_weight, weight_with_water, weight_without_water,
+}
 import ./recipe { Batch, Ingredient, Name, Number, Percent }
 
 pub type Wording = Text where it.count("*") == 1, "needs one * where the ingredients go"
@@ -23,6 +26,13 @@ pub type Named = List<Name> where not it.is_empty() and Set.of(it).size == it.si
 
 pub type Whole = without_water | with_water
 
+spec fn whole_weight(ingredients: [Ingredient], whole: Whole) -> Int {
+  match whole {
+    :without_water => weight_without_water(ingredients)
+    :with_water => weight_with_water(ingredients)
+  }
+}
+
 pub type NameBlocker =
   | absent(Name)
   | too_little(named: List<Name>, whole: Whole, found_percent: Fraction, min: Percent)
@@ -33,6 +43,16 @@ pub data NameVerdict { product_name: Text, style: Text, named: Named, blockers: 
 pub fn NameVerdict.is_permitted(self) -> Bool { @blockers.is_empty() }
 
 pub fn check_name(batch: Batch, rule: NamingRule, named: Named) -> NameVerdict {
+  claim result.style == rule.style and result.named == named
+  claim result.is_permitted() == earns_name(batch.recipe.ingredients, rule, named)
+
+  // A food is never named after something that isn't in it.
+  claim if result.is_permitted() {
+    every name in named {
+      any each in batch.recipe.ingredients { each.counts_as == name }
+    }
+  }
+
   NameVerdict {
     product_name: rule.wording.replace("*", in_words(named)),
     style: rule.style,
@@ -42,8 +62,13 @@ pub fn check_name(batch: Batch, rule: NamingRule, named: Named) -> NameVerdict {
 }
 
 fn name_blockers(ingredients: [Ingredient], rule: NamingRule, named: Named) -> List<NameBlocker> {
+  claim result.is_empty() == earns_name(ingredients, rule, named)
+
   var blockers = List<NameBlocker>()
-  for name in named {
+  for at, name in named {
+    invariant blockers.is_empty()
+      == every done in named[..at] { named_weight(ingredients, [done]) > 0 }
+
     if weight_of(ingredients, [name]) == 0 { blockers.push(:absent(name)) }
   }
 
@@ -51,13 +76,12 @@ fn name_blockers(ingredients: [Ingredient], rule: NamingRule, named: Named) -> L
 
   // For one ingredient these are the same share, so it's tested once, against the higher minimum.
   if named.size == 1 {
+    prove named == [named[0]]
     higher = max(rule.min_share, rule.min_share_each)
     check_share(edit blockers, ingredients, named, :without_water, higher)
   } else {
     check_share(edit blockers, ingredients, named, :without_water, rule.min_share)
-    for name in named {
-      check_share(edit blockers, ingredients, [name], :without_water, rule.min_share_each)
-    }
+    check_each_share(edit blockers, ingredients, named, rule.min_share_each)
   }
 
   check_share(edit blockers, ingredients, named, :with_water, rule.min_share_with_water)
@@ -72,14 +96,36 @@ fn check_share(
   whole: Whole,
   min: Percent,
 ) {
+  claim blockers.is_empty()
+    == ((old blockers).is_empty()
+      and is_at_least(named_weight(ingredients, named), whole_weight(ingredients, whole), min))
+
   found = share_percent(ingredients, named, whole) else panic("a named ingredient is present")
   if found.compare(Number.units(min.units * 100)) < 0 {
     blockers.push(:too_little(named, whole, found, min))
   }
 }
 
+fn check_each_share(
+  edit blockers: List<NameBlocker>,
+  ingredients: [Ingredient],
+  named: [Name],
+  min: Percent,
+) {
+  claim blockers.is_empty()
+    == ((old blockers).is_empty() and every name in named {
+      is_at_least(named_weight(ingredients, [name]), weight_without_water(ingredients), min)
+    })
+
+  for name in named {
+    check_share(edit blockers, ingredients, [name], :without_water, min)
+  }
+}
+
 // Ingredients of equal weight may come in either order.
 fn check_order(edit blockers: List<NameBlocker>, ingredients: [Ingredient], named: [Name]) {
+  claim blockers.is_empty() == ((old blockers).is_empty() and is_heaviest_first(ingredients, named))
+
   for at in 1..named.size {
     if weight_of(ingredients, [named[at - 1]]) < weight_of(ingredients, [named[at]]) {
       blockers.push(:out_of_order(named[at - 1], named[at]))
@@ -89,18 +135,25 @@ fn check_order(edit blockers: List<NameBlocker>, ingredients: [Ingredient], name
 
 // Returns the named ingredients' share together, or none if the whole weighs nothing.
 pub fn share_percent(ingredients: [Ingredient], named: [Name], whole: Whole) -> Fraction? {
-  whole_weight = ingredients.sum(each => if whole is :without_water and each.is_plain_water() {
+  claim if result is some(share) {
+    share.numerator.value() == 100 * named_weight(ingredients, named)
+      and share.denominator.value() == whole_weight(ingredients, whole)
+  }
+
+  total = ingredients.sum(each => if whole is :without_water and each.is_plain_water() {
     0
   } else {
     each.kg.units
   })
 
   part = Integer.from_int(weight_of(ingredients, named))
-  Fraction.of(part.mul_int(100), Integer.from_int(whole_weight))
+  Fraction.of(part.mul_int(100), Integer.from_int(total))
 }
 
 // Returns the milligrams of the ingredients that count as any of `named`.
 fn weight_of(ingredients: [Ingredient], named: [Name]) -> Int {
+  claim result == named_weight(ingredients, named)
+
   ingredients.sum(
     each => if not each.is_plain_water() and each.counts_as is some(name) and named.has(name) {
       each.kg.units
