@@ -22,13 +22,6 @@ proof fn water_brings_nothing(dry: Recipe, wet: Recipe, at: Int, measure: Measur
 
   claim is_known(dry, measure) == is_known(wet, measure)
   claim content(dry, measure) == content(wet, measure)
-
-  sum_without(wet.ingredients, at, each => brings(each, measure))
-  prove every i in 0..wet.ingredients.size {
-    i == at or identical(wet.ingredients[i], dry.ingredients[if i < at { i } else { i - 1 }])
-  }
-
-  prove is_analysed(dry.ingredients, measure) == is_analysed(wet.ingredients, measure)
 }
 
 proof fn water_keeps_a_limit(dry: Recipe, wet: Recipe, at: Int, limit: Limit) {

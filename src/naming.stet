@@ -76,7 +76,6 @@ fn name_blockers(ingredients: [Ingredient], rule: NamingRule, named: Named) -> L
 
   // For one ingredient these are the same share, so it's tested once, against the higher minimum.
   if named.size == 1 {
-    prove named == [named[0]]
     higher = max(rule.min_share, rule.min_share_each)
     check_share(edit blockers, ingredients, named, :without_water, higher)
   } else {
