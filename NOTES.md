@@ -18,3 +18,18 @@ SPEC.md is a brief, so these were decided here. Where there was a choice, it's t
 5. An unknown nutrient value never supports a claim.
 6. A food is never named after an ingredient that it lacks, or has less of than the naming rule asks.
 7. Every claim that's blocked says which nutrient or ingredient blocks it.
+
+## Other rules
+- A value that equals a minimum or a maximum passes. Named ingredients of equal weight may come in either order.
+- Masses convert between g, mg and mcg. IU never converts to or from a mass, so such a limit is blocked.
+- A limit per something that the food has none of is blocked, even if it's only a minimum.
+- Energy comes from the analyses, and is never estimated from protein and fat.
+- Cooking losses are taken as given. The loss of dry matter isn't checked against those of the nutrients.
+- Names of nutrients, species, stages, styles and ingredients match exactly, including their case.
+- An ingredient counts as at most one thing, and ingredients that count as the same thing add up. A name can't list one twice.
+- A rule with a minimum share of 0, as for a flavour, still needs the ingredient to be present.
+- A recipe is refused if an ingredient has more of one nutrient than it has dry matter, if a nutrient has no unit, or if plain water has energy, nutrients or a `counts_as`.
+- A market is refused if a profile has no limits, a limit has no bound or a minimum above its maximum, or a life stage or a style is listed twice.
+- A file is refused if it has an unknown field, or a number with too many decimal places.
+- Asking for a life stage or a style that the market doesn't list is an error, and not a blocked label.
+- Figures are printed to three decimal places, or six below 1. A blocker's is rounded away from the bound that it misses.
