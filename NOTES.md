@@ -18,6 +18,7 @@ SPEC.md is a brief, so these were decided here. Where there was a choice, it's t
 5. An unknown nutrient value never supports a claim.
 6. A food is never named after an ingredient that it lacks, or has less of than the naming rule asks.
 7. Every claim that's blocked says which nutrient or ingredient blocks it.
+8. Every claim that the command is given is checked, or the call is refused.
 
 ## Other rules
 - A value that equals a minimum or a maximum passes. Named ingredients of equal weight may come in either order.
@@ -31,5 +32,6 @@ SPEC.md is a brief, so these were decided here. Where there was a choice, it's t
 - A recipe is refused if an ingredient has more of one nutrient than it has dry matter, if a nutrient has no unit, or if plain water has energy, nutrients or a `counts_as`.
 - A market is refused if a profile has no limits, a limit has no bound or a minimum above its maximum, or a life stage or a style is listed twice.
 - A file is refused if it has an unknown field, or a number with too many decimal places.
+- `label` refuses a second `--stage` or `--style`, so each call checks one name and one life-stage claim.
 - Asking for a life stage or a style that the market doesn't list is an error, and not a blocked label.
 - Figures are printed to three decimal places, or six below 1. A blocker's is rounded away from the bound that it misses.

@@ -33,6 +33,19 @@ LabelOptions is cli.Cli {
 }
 
 fn LabelOptions.label(self) -> Label {
+  // The label has each claim that the options make, and no other.
+  claim if result.name is some(name) {
+    @style == name.style and @named == name.named
+  } else {
+    @style is none and @named.is_empty()
+  }
+
+  claim match result.complete_for {
+    some(:stage(stage)) => @stage == stage and not @all_stages
+    some(:all_stages) => @stage is none and @all_stages
+    none => @stage is none and not @all_stages
+  }
+
   var label = Label {}
   if @style is some(style) {
     label.name = NameClaim { style, named: Named.of(@named) else panic("the options were checked") }
@@ -97,7 +110,8 @@ fn run(command: Command) -> Exit {
 }
 
 fn main() -> u8 {
-  command = cli.read<Command>("petlabel") catch e { return cli.report(e) }
+  // By default the last of a repeated option wins, which would drop a claim unchecked.
+  command = cli.read<Command>("petlabel", reject_repeats: true) catch e { return cli.report(e) }
   exit = run(command) catch failure {
     return io.report(failure.exit.code, "petlabel: {system.unquoted_line(failure.message)}")
   }

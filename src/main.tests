@@ -70,6 +70,20 @@ test "a label that can't be checked exits with 2" with scenarios {
   })
 }
 
+test "a repeated option is refused, so that no claim is dropped unchecked" with scenarios {
+  // The first value in each would be blocked.
+  (options, repeated) = each(
+    (`--stage "large-breed puppy" --stage adult`, "--stage"),
+    (`--stage="large-breed puppy" --named chicken --style dinner --stage=adult`, "--stage"),
+    ("--named chicken --style pure --style dinner", "--style"),
+    ("--named rice --style pure --named salmon --style flavour", "--style"),
+  )
+
+  with_tool(() => {
+    expect run_command("label r m {options}") == refusal("{repeated} was given twice (see --help)")
+  })
+}
+
 test "a bad recipe is refused, with the reason" with scenarios {
   (good, bad, message) = each(
     (`"kg": 410`, `"kg": 409.5`, "r: the ingredients weigh 999.5 kg, but the batch is 1000 kg"),
