@@ -115,6 +115,14 @@ test "a misspelled field is refused, and doesn't drop a limit" with scenarios {
   })
 }
 
+test "a nutrient with a blank name is refused" with scenarios {
+  with_tool(() => {
+    write_file("r", recipe_json.replace(`"DHA": "g"`, `"DHA": "g", " ": "g"`))
+    result = run_command(each("report r m", "label r m --stage adult"))
+    expect result.exit_code == 2 and result.stdout == "" and result.stderr.contains("blank")
+  })
+}
+
 test "a missing file is refused" with scenarios {
   with_tool(() => {
     expect run_command("report x m") == refusal("x: no such file or folder")

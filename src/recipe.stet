@@ -47,7 +47,7 @@ pub data CookingLosses {
 pub data Recipe {
   species: Name,
   batch_kg: Kilograms,     // The weight at mixing, before cooking.
-  units: Map<Text, Unit>,  // The unit in which the analyses give each nutrient.
+  units: Map<Name, Unit>,  // The unit in which the analyses give each nutrient.
   ingredients: List<Ingredient>,
   cooking_losses: CookingLosses,
 }
@@ -102,7 +102,7 @@ fn total_kg(ingredients: [Ingredient]) -> Number? {
   total
 }
 
-fn check_analysis(ingredient: Ingredient, units: Map<Text, Unit>) {
+fn check_analysis(ingredient: Ingredient, units: Map<Name, Unit>) {
   if ingredient.is_plain_water() and not has_only_water(ingredient) {
     fail RecipeError.water_is_not_plain(ingredient.name)
   }
