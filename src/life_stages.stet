@@ -2,7 +2,7 @@
 // for.
 import json { Json }
 import ./fraction { Fraction }
-import ./nutrient_rules { is_complete, meets }
+import ./nutrient_rules { is_complete, is_real_problem, is_right_on_stage, meets }
 import ./nutrition { Gap, Measure, restate }
 import ./recipe { Amount, Batch, Name, Unit }
 
@@ -41,6 +41,7 @@ pub fn StageVerdict.is_permitted(self) -> Bool { @blockers.is_empty() }
 // Returns none if the food meets the limit.
 pub fn check_limit(batch: Batch, limit: Limit) -> NutrientProblem? {
   claim (result is none) == meets(batch.recipe, limit)
+  claim if result is some(problem) { is_real_problem(batch.recipe, limit, problem) }
 
   found = restate(batch, limit.measure(), limit.per) catch gap { return :unproven(gap) }
   if limit.min is some(min) and found.compare(min) < 0 { return :below_min(found, min) }
@@ -50,12 +51,8 @@ pub fn check_limit(batch: Batch, limit: Limit) -> NutrientProblem? {
 
 // Lists every limit that the food misses, in the profile's order.
 pub fn check_stage(batch: Batch, profile: Profile) -> StageVerdict {
-  claim result.life_stage == profile.life_stage
   claim result.is_permitted() == is_complete(batch.recipe, profile)
-
-  // The blockers are exactly the limits that the food misses.
-  claim result.blockers.map(each => each.limit)
-    == profile.limits.filter(limit => not meets(batch.recipe, limit))
+  claim is_right_on_stage(batch.recipe, profile, result)
 
   var blockers = List<NutrientBlocker>()
   for limit in profile.limits {

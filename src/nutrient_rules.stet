@@ -1,7 +1,8 @@
 // What it means for a food to meet a nutrient profile, in exact arithmetic. The claims on the code
 // refer to these definitions, which deliberately share no helper with it.
-import ./life_stages { Limit, Profile }
-import ./nutrition { Measure }
+import ./fraction { Fraction }
+import ./life_stages { Limit, NutrientProblem, Profile, StageVerdict }
+import ./nutrition { Gap, Measure }
 import ./recipe { Amount, Ingredient, Percent, Recipe, Unit }
 
 pub spec fn is_complete(recipe: Recipe, profile: Profile) -> Bool {
@@ -18,6 +19,61 @@ pub spec fn meets(recipe: Recipe, limit: Limit) -> Bool {
     and base > 0
     and (if limit.min is some(min) { amount * 1_000_000 >= min.units * base } else { true })
     and (if limit.max is some(max) { amount * 1_000_000 <= max.units * base } else { true })
+}
+
+// The verdict's blockers are the limits that the food misses, in order, each with a true reason.
+pub spec fn is_right_on_stage(recipe: Recipe, profile: Profile, verdict: StageVerdict) -> Bool {
+  verdict.life_stage == profile.life_stage
+    and verdict.blockers.is_empty() == is_complete(recipe, profile)
+    and verdict.blockers.map(each => each.limit)
+      == profile.limits.filter(limit => not meets(recipe, limit))
+    and every each in verdict.blockers { is_real_problem(recipe, each.limit, each.problem) }
+}
+
+pub spec fn is_real_problem(recipe: Recipe, limit: Limit, problem: NutrientProblem) -> Bool {
+  nutrient = Measure.nutrient(limit.nutrient, limit.unit)
+  match problem {
+    :below_min(found, min) => limit.min == min
+      and is_restated(recipe, nutrient, limit.per, found)
+      and found.numerator.value() * 1_000_000 < min.units * found.denominator.value()
+    :above_max(found, max) => limit.max == max
+      and is_restated(recipe, nutrient, limit.per, found)
+      and found.numerator.value() * 1_000_000 > max.units * found.denominator.value()
+    :unproven(gap) => stops_restating(recipe, nutrient, limit.per, gap)
+  }
+}
+
+pub spec fn is_restated(recipe: Recipe, measure: Measure, per: Measure, found: Fraction) -> Bool {
+  is_known(recipe, measure)
+    and is_known(recipe, per)
+    and found.numerator.value() == content(recipe, measure)
+    and found.denominator.value() == content(recipe, per)
+}
+
+// Having none of something only matters if it's divided by.
+pub spec fn stops_restating(recipe: Recipe, measure: Measure, per: Measure, gap: Gap) -> Bool {
+  is_real_gap(recipe, gap)
+    and (gap.measure == per or (gap.measure == measure and gap.cause is not :none_in_food))
+}
+
+pub spec fn is_real_gap(recipe: Recipe, gap: Gap) -> Bool {
+  measure = gap.measure
+  match gap.cause {
+    :not_analysed => measure is :nutrient(name, _) and not recipe.units.has(name)
+    :unknown_in(names) => not names.is_empty() and names == unknown_in(recipe.ingredients, measure)
+    :unknown_cooking_loss => stated_loss(recipe, measure) is none
+    :analysed_in(unit) => measure is :nutrient(name, _)
+      and recipe.units.get(name) == unit
+      and conversion(recipe, measure) is none
+    :none_in_food => is_known(recipe, measure) and content(recipe, measure) == 0
+  }
+}
+
+// The name of each ingredient that has no value for `measure`, in the recipe's order.
+pub spec fn unknown_in(ingredients: [Ingredient], measure: Measure) -> [Text] {
+  ingredients
+    .filter(each => each.moisture < 100 and stated_per_kg(each, measure) is none)
+    .map(each => each.name)
 }
 
 pub spec fn is_known(recipe: Recipe, measure: Measure) -> Bool {

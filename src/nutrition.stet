@@ -3,7 +3,9 @@
 import big { Integer }
 import json { Json }
 import ./fraction { Fraction }
-import ./nutrient_rules { brings, content, is_analysed, is_known }
+import ./nutrient_rules {
+  brings, content, is_analysed, is_known, is_real_gap, stops_restating, unknown_in,
+}
 import ./recipe { Amount, Batch, Ingredient, Name, Number, Percent, Recipe, Unit, million }
 
 // Something that a batch holds, with the unit that it's counted in.
@@ -38,6 +40,8 @@ pub fn restate(batch: Batch, measure: Measure, per: Measure) -> Fraction {
       and result.denominator.value() == content(batch.recipe, per)
   }
 
+  claim if fails Gap(gap) { stops_restating(batch.recipe, measure, per, gap) }
+
   Fraction.of(cooked_total(batch.recipe, measure), cooked_total(batch.recipe, per))
     else fail Gap { measure: per, cause: :none_in_food }
 }
@@ -47,6 +51,9 @@ pub fn restate(batch: Batch, measure: Measure, per: Measure) -> Fraction {
 fn cooked_total(recipe: Recipe, measure: Measure) -> Integer {
   claim succeeds == is_known(recipe, measure)
   claim if succeeds { result.value() == content(recipe, measure) }
+  claim if fails Gap(gap) {
+    gap.measure == measure and gap.cause is not :none_in_food and is_real_gap(recipe, gap)
+  }
 
   factor = unit_factor(recipe, measure)
   mixed = mixed_total(recipe.ingredients, measure)
@@ -58,6 +65,13 @@ fn mixed_total(ingredients: [Ingredient], measure: Measure) -> Integer {
   claim succeeds == is_analysed(ingredients, measure)
   claim if succeeds {
     result.value() == ingredients.sum(each => brings(each, measure))
+  }
+
+  claim if fails Gap(gap) {
+    gap.measure == measure
+      and gap.cause is :unknown_in(names)
+      and not names.is_empty()
+      and names == unknown_in(ingredients, measure)
   }
 
   var total = Integer.from_int(0), unknown = List<Text>()

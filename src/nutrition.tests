@@ -76,6 +76,17 @@ test "unknown energy only stops what's stated by energy" {
   expect restated(recipe, protein, :dry_weight) == "300"
 }
 
+test "a gap lists each line that lacks the value, even with the same name, but never water" {
+  var recipe = with_water(stew(), 5)
+  recipe.ingredients.push(Ingredient { name: "chicken thigh", kg: 1, moisture: 99.9999 })
+  recipe.batch_kg += 1
+  recipe.ingredients[0].nutrients["calcium"] = none
+  expect restated(recipe, calcium, :dry_weight) fails Gap {
+    measure: calcium,
+    cause: :unknown_in(["chicken thigh", "chicken thigh"]),
+  }
+}
+
 test "a cooking loss that isn't listed is unknown" {
   var recipe = stew()
   _ = recipe.cooking_losses.nutrients.swap_remove("protein")
