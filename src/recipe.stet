@@ -1,5 +1,6 @@
 // A recipe as its maker supplies it, and the checks that it has to pass before it's assessed.
 import json { Json }
+import ./recipe_rules { has_possible_analysis, is_acceptable }
 
 // Every number has a fixed count of decimal places, so that all the arithmetic on them is exact.
 pub type Number = Decimal(6)
@@ -83,8 +84,10 @@ pub fn number_text(number: Number) -> Text { number.text().without_trailing_zero
 pub type Batch { pub readonly recipe: Recipe }
   // The ingredient weights sum exactly to the batch weight.
   claim @recipe.ingredients.sum(each => each.kg.units) == @recipe.batch_kg.units
+  claim is_acceptable(@recipe)
 
 pub fn Batch.new(take recipe: Recipe) -> Batch {
+  claim succeeds == is_acceptable(old recipe)
   claim if succeeds { identical(result.recipe, old recipe) }
 
   sum = total_kg(recipe.ingredients)
@@ -96,6 +99,7 @@ pub fn Batch.new(take recipe: Recipe) -> Batch {
 // Returns none if the total is too large for a Number.
 fn total_kg(ingredients: [Ingredient]) -> Number? {
   claim if result is some(total) { total.units == ingredients.sum(each => each.kg.units) }
+  claim if result is none { ingredients.sum(each => each.kg.units) > Int.max_value() }
 
   var total: Number = 0
   for ingredient in ingredients { total = try total.checked_add(ingredient.kg) }
@@ -103,6 +107,8 @@ fn total_kg(ingredients: [Ingredient]) -> Number? {
 }
 
 fn check_analysis(ingredient: Ingredient, units: Map<Name, Unit>) {
+  claim succeeds == has_possible_analysis(ingredient, units)
+
   if ingredient.is_plain_water() and not has_only_water(ingredient) {
     fail RecipeError.water_is_not_plain(ingredient.name)
   }

@@ -37,6 +37,17 @@ test "a nutrient may be all of the dry matter, but no more" {
   _ = Batch(recipe)
 }
 
+test "the dry matter limits a nutrient in each unit of mass" {
+  (unit, most): (Unit, Amount) = each((:g, 300), (:mg, 300_000), (:mcg, 300_000_000))
+  var recipe = stew()
+  recipe.units["protein"] = unit
+  recipe.ingredients[0].nutrients["protein"] = most
+  expect Batch(recipe) succeeds
+
+  recipe.ingredients[0].nutrients["protein"] = most + 0.000001
+  expect Batch(recipe) fails RecipeError.more_than_dry_matter("chicken thigh", "protein")
+}
+
 test "plain water needs no analysis, but may have one of zeros" {
   var recipe = with_water(stew(), 5)
   _ = Batch(recipe)

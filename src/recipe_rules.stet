@@ -1,0 +1,33 @@
+// Which recipes are accepted, in exact arithmetic. The claims on the code refer to these
+// definitions, which deliberately share no helper with it.
+import ./recipe { Amount, Ingredient, Name, Recipe, Unit }
+
+pub spec fn is_acceptable(recipe: Recipe) -> Bool {
+  recipe.ingredients.sum(each => each.kg.units) == recipe.batch_kg.units
+    and every each in recipe.ingredients { has_possible_analysis(each, recipe.units) }
+}
+
+pub spec fn has_possible_analysis(ingredient: Ingredient, units: Map<Name, Unit>) -> Bool {
+  (ingredient.moisture < 100 or holds_nothing(ingredient))
+    and every nutrient, amount in ingredient.nutrients {
+      units.get(nutrient) is some(unit) and fits_in_dry_matter(ingredient, amount, unit)
+    }
+}
+
+pub spec fn holds_nothing(ingredient: Ingredient) -> Bool {
+  ingredient.counts_as is none
+    and (ingredient.kcal else 0) == 0
+    and every _, amount in ingredient.nutrients { (amount else 0) == 0 }
+}
+
+// A millionth of a kilogram is a milligram, and an amount's `units` are millionths of its unit.
+spec fn fits_in_dry_matter(ingredient: Ingredient, per_kg: Amount?, unit: Unit) -> Bool {
+  amount = per_kg else return true
+  dry_mg = 1_000_000 - ingredient.moisture.units
+  match unit {
+    :g => amount.units <= dry_mg * 1_000
+    :mg => amount.units <= dry_mg * 1_000_000
+    :mcg => amount.units <= dry_mg * 1_000_000_000
+    :iu => true
+  }
+}
