@@ -3,7 +3,9 @@ import big { Integer }
 import json { Json }
 import ./fraction { Fraction }
 import ./name_rules {
-  earns_name, is_at_least, is_heaviest_first, named_weight, weight_with_water, weight_without_water,
+  earns_name, falls_short, is_at_least, is_heaviest_first, is_in_order_or_listed, is_met_or_listed,
+  is_misordered, is_right_on_name, named_weight, omits_no_blocker, really_blocks,
+  weight_without_water, whole_weight,
 }
 import ./recipe { Batch, Ingredient, Name, Number, Percent }
 
@@ -26,13 +28,6 @@ pub type Named = List<Name> where not it.is_empty() and Set.of(it).size == it.si
 
 pub type Whole = without_water | with_water
 
-spec fn whole_weight(ingredients: [Ingredient], whole: Whole) -> Int {
-  match whole {
-    :without_water => weight_without_water(ingredients)
-    :with_water => weight_with_water(ingredients)
-  }
-}
-
 pub type NameBlocker =
   | absent(Name)
   | too_little(named: List<Name>, whole: Whole, found_percent: Fraction, min: Percent)
@@ -43,14 +38,19 @@ pub data NameVerdict { product_name: Text, style: Text, named: Named, blockers: 
 pub fn NameVerdict.is_permitted(self) -> Bool { @blockers.is_empty() }
 
 pub fn check_name(batch: Batch, rule: NamingRule, named: Named) -> NameVerdict {
-  claim result.style == rule.style and result.named == named
   claim result.is_permitted() == earns_name(batch.recipe.ingredients, rule, named)
+  claim is_right_on_name(batch.recipe.ingredients, rule, named, result)
 
   // A food is never named after something that isn't in it.
   claim if result.is_permitted() {
     every name in named {
       any each in batch.recipe.ingredients { each.counts_as == name }
     }
+  }
+
+  // Nor is it ever said to lack something that it has.
+  claim every each in batch.recipe.ingredients {
+    if each.counts_as is some(name) { not result.blockers.has(:absent(name)) }
   }
 
   NameVerdict {
@@ -63,6 +63,8 @@ pub fn check_name(batch: Batch, rule: NamingRule, named: Named) -> NameVerdict {
 
 fn name_blockers(ingredients: [Ingredient], rule: NamingRule, named: Named) -> List<NameBlocker> {
   claim result.is_empty() == earns_name(ingredients, rule, named)
+  claim every blocker in result { really_blocks(ingredients, rule, named, blocker) }
+  claim omits_no_blocker(ingredients, rule, named, result)
 
   var blockers = List<NameBlocker>()
   for at, name in named {
@@ -98,6 +100,15 @@ fn check_share(
   claim blockers.is_empty()
     == ((old blockers).is_empty()
       and is_at_least(named_weight(ingredients, named), whole_weight(ingredients, whole), min))
+  claim (old blockers).is_prefix_of(blockers)
+  claim is_met_or_listed(ingredients, named, whole, min, blockers)
+  claim every added in blockers[(old blockers).size..] {
+    added is :too_little(part, of, found, needed)
+      and part == named
+      and of == whole
+      and needed == min
+      and falls_short(ingredients, part, of, found, needed)
+  }
 
   found = share_percent(ingredients, named, whole) else panic("a named ingredient is present")
   if found.compare(Number.units(min.units * 100)) < 0 {
@@ -116,6 +127,19 @@ fn check_each_share(
       is_at_least(named_weight(ingredients, [name]), weight_without_water(ingredients), min)
     })
 
+  claim (old blockers).is_prefix_of(blockers)
+  claim every name in named {
+    is_met_or_listed(ingredients, [name], :without_water, min, blockers)
+  }
+
+  claim every added in blockers[(old blockers).size..] {
+    added is :too_little(part, :without_water, found, needed)
+      and part.size == 1
+      and named.has(part[0])
+      and needed == min
+      and falls_short(ingredients, part, :without_water, found, needed)
+  }
+
   for name in named {
     check_share(edit blockers, ingredients, [name], :without_water, min)
   }
@@ -124,6 +148,11 @@ fn check_each_share(
 // Ingredients of equal weight may come in either order.
 fn check_order(edit blockers: List<NameBlocker>, ingredients: [Ingredient], named: [Name]) {
   claim blockers.is_empty() == ((old blockers).is_empty() and is_heaviest_first(ingredients, named))
+  claim (old blockers).is_prefix_of(blockers)
+  claim is_in_order_or_listed(ingredients, named, blockers)
+  claim every added in blockers[(old blockers).size..] {
+    added is :out_of_order(lighter, heavier) and is_misordered(ingredients, named, lighter, heavier)
+  }
 
   for at in 1..named.size {
     if weight_of(ingredients, [named[at - 1]]) < weight_of(ingredients, [named[at]]) {

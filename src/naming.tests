@@ -74,6 +74,20 @@ test "even a rule with no minimum needs the ingredient to be there" {
   expect blockers(recipe, ["chicken", "beef"], flavour) == [:absent("beef")]
 }
 
+test "a name with several faults lists each, against the ingredient that has it" {
+  recipe = with_water(mix([("chicken", 2), ("rice", 10), ("lamb", 1), ("peas", 3)]), 100)
+  expect blockers(recipe, ["chicken", "rice", "lamb", "peas"]) is [
+    :too_little(["chicken", "rice", "lamb", "peas"], :without_water, _, _),
+    :too_little(["chicken"], :without_water, _, _),
+    :too_little(["lamb"], :without_water, _, _),
+    :too_little(["chicken", "rice", "lamb", "peas"], :with_water, _, _),
+    :out_of_order("chicken", "rice"),
+    :out_of_order("lamb", "peas"),
+  ]
+
+  expect blockers(recipe, ["beef", "lamb", "duck"]) == [:absent("beef"), :absent("duck")]
+}
+
 test "a batch of nothing but water has no name" {
   var water = with_water(stew(), 100)
   water.ingredients.remove_range(0, 2)
