@@ -2,10 +2,10 @@
 // decides on one label.
 import json { Json }
 import ./life_stages { Profile, StageVerdict, StageVerdicts, check_stages }
-import ./name_rules { earns_name }
+import ./name_rules { earns_name, is_right_on_name }
 import ./naming { NameVerdict, Named, NamingRule, check_name, nameable }
-import ./nutrient_rules { is_complete }
-import ./recipe { Batch, Recipe }
+import ./nutrient_rules { are_right_on_stages, is_complete }
+import ./recipe { Batch, Name, Recipe }
 
 // A repeat is refused, since a label could otherwise pass by the looser of the two.
 pub type Profiles = List<Profile>
@@ -41,23 +41,54 @@ pub fn assess(batch: Batch, market: Market) -> Assessment {
     result.life_stages.permits_all_stages() == has_stage(batch.recipe, market, :all_stages)
   }
 
-  // Each name is permitted exactly if the food earns it, under a rule of that style.
+  // Each listed life stage has its verdict, with the right blockers.
+  claim if succeeds {
+    answers_stages(batch.recipe, market, :all_stages, result.life_stages.stages)
+  }
+
+  // Each name is permitted exactly if the food earns it, under a rule of that style, and has the
+  // right blockers.
   claim if succeeds {
     every verdict in result.names {
       any rule in market.naming_rules {
-        rule.style == verdict.style
+        is_right_on_name(batch.recipe.ingredients, rule, verdict.named, verdict)
           and verdict.is_permitted() == earns_name(batch.recipe.ingredients, rule, verdict.named)
       }
     }
   }
 
+  // Each thing that an ingredient counts as is tried under each rule, and there's nothing more.
+  claim if succeeds {
+    every each in batch.recipe.ingredients {
+      if each.counts_as is some(name) { tries_every_rule(market, name, result.names) }
+    }
+  }
+
+  claim if succeeds {
+    result.names.size == nameable(batch).size * market.naming_rules.size
+  }
+
   life_stages = listed_stages(batch, market)
   var names = List<NameVerdict>()
-  for name in nameable(batch) {
-    for rule in market.naming_rules { names.push(check_name(batch, rule, [name])) }
+  candidates = nameable(batch)
+  for at, name in candidates {
+    invariant every done in candidates[..at] { tries_every_rule(market, done, names) }
+
+    names.append(under_every_rule(batch, market, name))
   }
 
   Assessment { life_stages, names }
+}
+
+fn under_every_rule(batch: Batch, market: Market, name: Name) -> List<NameVerdict> {
+  claim result.size == market.naming_rules.size
+  claim every at, rule in market.naming_rules {
+    is_right_on_name(batch.recipe.ingredients, rule, [name], result[at])
+  }
+
+  claim tries_every_rule(market, name, result)
+
+  market.naming_rules.map(rule => check_name(batch, rule, [name]))
 }
 
 // A label may leave out either claim, as a treat's does its life stage.
@@ -89,6 +120,22 @@ spec fn has_stage(recipe: Recipe, market: Market, wanted: StageClaim) -> Bool {
   }
 }
 
+spec fn answers_stages(
+  recipe: Recipe,
+  market: Market,
+  wanted: StageClaim,
+  verdicts: [StageVerdict],
+) -> Bool {
+  claimed = market.profiles.filter(profile => covers(wanted, recipe, profile))
+  are_right_on_stages(recipe, claimed, verdicts)
+}
+
+spec fn tries_every_rule(market: Market, name: Name, verdicts: [NameVerdict]) -> Bool {
+  every rule in market.naming_rules {
+    any verdict in verdicts { verdict.style == rule.style and verdict.named == [name] }
+  }
+}
+
 spec fn lists_style(market: Market, wanted: NameClaim) -> Bool {
   any rule in market.naming_rules { rule.style == wanted.style }
 }
@@ -96,6 +143,16 @@ spec fn lists_style(market: Market, wanted: NameClaim) -> Bool {
 spec fn has_name(recipe: Recipe, market: Market, wanted: NameClaim) -> Bool {
   market.naming_rules.first_where(rule => rule.style == wanted.style) is some(rule)
     and earns_name(recipe.ingredients, rule, wanted.named)
+}
+
+spec fn answers_name(
+  recipe: Recipe,
+  market: Market,
+  wanted: NameClaim,
+  verdict: NameVerdict,
+) -> Bool {
+  market.naming_rules.first_where(rule => rule.style == wanted.style) is some(rule)
+    and is_right_on_name(recipe.ingredients, rule, wanted.named, verdict)
 }
 
 pub fn check_label(batch: Batch, market: Market, label: Label) -> LabelVerdict {
@@ -119,6 +176,23 @@ pub fn check_label(batch: Batch, market: Market, label: Label) -> LabelVerdict {
         }))
   }
 
+  // Each of its claims has a verdict, with the right blockers, and there's no other.
+  claim if succeeds {
+    if label.name is some(wanted) {
+      result.name is some(found) and answers_name(batch.recipe, market, wanted, found)
+    } else {
+      result.name is none
+    }
+  }
+
+  claim if succeeds {
+    if label.complete_for is some(wanted) {
+      answers_stages(batch.recipe, market, wanted, result.stages)
+    } else {
+      result.stages.is_empty()
+    }
+  }
+
   var verdict = LabelVerdict { name: none, stages: [] }
   if label.name is some(wanted) { verdict.name = claimed_name(batch, market, wanted) }
   if label.complete_for is some(wanted) { verdict.stages = claimed_stages(batch, market, wanted) }
@@ -131,6 +205,8 @@ fn claimed_name(batch: Batch, market: Market, wanted: NameClaim) -> NameVerdict 
     result.is_permitted() == has_name(batch.recipe, market, wanted)
   }
 
+  claim if succeeds { answers_name(batch.recipe, market, wanted, result) }
+
   rule = market.naming_rules.first_where(each => each.style == wanted.style)
     else fail NotListed.style(wanted.style)
   check_name(batch, rule, wanted.named)
@@ -142,11 +218,39 @@ fn claimed_stages(batch: Batch, market: Market, wanted: StageClaim) -> List<Stag
     result.all(each => each.is_permitted()) == has_stage(batch.recipe, market, wanted)
   }
 
+  claim if succeeds { answers_stages(batch.recipe, market, wanted, result) }
+
   listed = listed_stages(batch, market).stages
   :stage(life_stage) = wanted else return listed
   claimed = listed.filter(each => each.life_stage == life_stage)
   if claimed.is_empty() { fail NotListed.life_stage(life_stage) }
+  proof one_stage_is_answered(batch.recipe, market.profiles, listed, life_stage)
   claimed
+}
+
+// Picking one life stage out of the verdicts and out of the profiles leaves them paired.
+proof fn one_stage_is_answered(
+  recipe: Recipe,
+  profiles: [Profile],
+  verdicts: [StageVerdict],
+  life_stage: Text,
+) {
+  require are_right_on_stages(
+    recipe,
+    profiles.filter(each => each.species == recipe.species),
+    verdicts,
+  )
+
+  claim are_right_on_stages(
+    recipe,
+    profiles.filter(profile => covers(:stage(life_stage), recipe, profile)),
+    verdicts.filter(each => each.life_stage == life_stage),
+  )
+
+  if profiles.last() is some(last) {
+    earlier = if last.species == recipe.species { verdicts[..verdicts.size - 1] } else { verdicts }
+    one_stage_is_answered(recipe, profiles[..profiles.size - 1], earlier, life_stage)
+  }
 }
 
 fn listed_stages(batch: Batch, market: Market) -> StageVerdicts {

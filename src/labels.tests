@@ -36,6 +36,22 @@ test "an assessment has every life stage of the species, and every ingredient un
     == [("chicken", false), ("chicken dinner", true), ("rice", false), ("rice dinner", false)]
 }
 
+test "an assessment has no names if nothing counts as anything, or the market has no rules" {
+  var recipe = stew()
+  for edit ingredient in recipe.ingredients { ingredient.counts_as = none }
+  expect assess(batch_of(recipe), market()).names == []
+  expect assess(batch_of(stew()), Market { ..market(), naming_rules: [] }).names == []
+}
+
+test "a label's verdicts are the assessment's, blockers and all" {
+  batch = batch_of(stew())
+  assessment = assess(batch, market())
+  label = Label { name: name("dinner", ["rice"]), complete_for: :stage("puppy") }
+  verdict = check_label(batch, market(), label)
+  expect verdict.name == assessment.names[3]
+  expect verdict.stages == [assessment.life_stages.stages[1]]
+}
+
 test "a label needs both its name and its life stage" {
   chicken = name("dinner", ["chicken"])
   expect permits(Label { name: chicken, complete_for: :stage("adult") })

@@ -2,7 +2,9 @@
 // for.
 import json { Json }
 import ./fraction { Fraction }
-import ./nutrient_rules { is_complete, is_real_problem, is_right_on_stage, meets }
+import ./nutrient_rules {
+  are_right_on_stages, is_complete, is_real_problem, is_right_on_stage, meets,
+}
 import ./nutrition { Gap, Measure, restate }
 import ./recipe { Amount, Batch, Name, Unit }
 
@@ -74,6 +76,7 @@ pub fn StageVerdicts.permits_all_stages(self) -> Bool { @stages.all(each => each
 pub fn check_stages(batch: Batch, profiles: [Profile]) -> StageVerdicts? {
   spec listed = profiles.filter(each => each.species == batch.recipe.species)
   claim (result is none) == listed.is_empty()
+  claim if result is some(verdicts) { are_right_on_stages(batch.recipe, listed, verdicts.stages) }
   claim if result is some(verdicts) {
     verdicts.stages.size == listed.size and every at in 0..listed.size {
       verdicts.stages[at].life_stage == listed[at].life_stage

@@ -193,6 +193,12 @@ fn weight_of(ingredients: [Ingredient], named: [Name]) -> Int {
 
 // Returns each thing that the food could be named after, in the recipe's order.
 pub fn nameable(batch: Batch) -> List<Name> {
+  claim every name: Name {
+    result.has(name) == any each in batch.recipe.ingredients { each.counts_as == name }
+  }
+
+  claim result.all_distinct(name => name)
+
   Set.of(batch.recipe.ingredients.filter_map(each => each.counts_as)).keys()
 }
 

@@ -21,6 +21,16 @@ pub spec fn meets(recipe: Recipe, limit: Limit) -> Bool {
     and (if limit.max is some(max) { amount * 1_000_000 <= max.units * base } else { true })
 }
 
+// There's one verdict for each profile, in the same order.
+pub spec fn are_right_on_stages(
+  recipe: Recipe,
+  profiles: [Profile],
+  verdicts: [StageVerdict],
+) -> Bool {
+  verdicts.size == profiles.size
+    and every at in 0..profiles.size { is_right_on_stage(recipe, profiles[at], verdicts[at]) }
+}
+
 // The verdict's blockers are the limits that the food misses, in order, each with a true reason.
 pub spec fn is_right_on_stage(recipe: Recipe, profile: Profile, verdict: StageVerdict) -> Bool {
   verdict.life_stage == profile.life_stage
