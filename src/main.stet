@@ -63,7 +63,8 @@ table Exit    | code: u8 {
   output_lost | 3
 }
 
-data Failure { exit: Exit, message: Text }
+// A failure's exit code can't be mistaken for a verdict.
+data Failure { exit: Exit, message: Text } where exit is :bad_input | :output_lost
 
 fn bad_input(path: Path, problem: Str) -> Failure {
   Failure { exit: :bad_input, message: "{path}: {problem}" }
@@ -81,12 +82,20 @@ fn read_batch(path: Path) -> Batch {
 }
 
 fn print(text: Str) {
+  claim if succeeds { io.printed() == text.bytes }
+
   io.with_stdout(add => add(text)) catch e {
     fail Failure { exit: :output_lost, message: "the output is incomplete: {e}" }
   }
 }
 
 fn run_report(recipe_path: Path, market_path: Path) -> Exit {
+  claim if succeeds {
+    any labels.assess(batch, _) returned assessment {
+      io.printed() == report.assessment_text(batch, assessment).bytes
+    }
+  }
+
   batch = read_batch(recipe_path)
   market = read_json<Market>(market_path)
   assessment = labels.assess(batch, market) catch e { fail bad_input(market_path, "{e}") }
@@ -95,6 +104,14 @@ fn run_report(recipe_path: Path, market_path: Path) -> Exit {
 }
 
 fn run_label(recipe_path: Path, market_path: Path, label: Label) -> Exit {
+  claim if succeeds {
+    any labels.check_label(_, _, checked) returned verdict {
+      checked == label
+        and io.printed() == report.label_text(verdict).bytes
+        and result.code == if verdict.is_permitted() { 0 } else { 1 }
+    }
+  }
+
   batch = read_batch(recipe_path)
   market = read_json<Market>(market_path)
   verdict = labels.check_label(batch, market, label) catch e { fail bad_input(market_path, "{e}") }
@@ -110,6 +127,15 @@ fn run(command: Command) -> Exit {
 }
 
 fn main() -> u8 {
+  // `label` only exits with 0 if the label in its options was checked, and is permitted.
+  claim after cli.read<Command>(_, _, _, _, _) returned :label(_, _, options) {
+    if result == 0 {
+      any labels.check_label(_, _, checked) returned verdict {
+        checked == options.label() and verdict.is_permitted()
+      }
+    }
+  }
+
   // By default the last of a repeated option wins, which would drop a claim unchecked.
   command = cli.read<Command>("petlabel", reject_repeats: true) catch e { return cli.report(e) }
   exit = run(command) catch failure {

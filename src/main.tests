@@ -53,6 +53,18 @@ test "a blocked label exits with 1, and says what blocks it" with scenarios {
   })
 }
 
+test "the report and the label agree once every life stage passes" with scenarios {
+  with_tool(() => {
+    write_file("m", market_json.replace(`"max": 18`, `"max": 20`))
+    write_file("r", recipe_json.replace(`"DHA": null`, `"DHA": 0`))
+    expect run_command("report r m").stdout
+      .contains("\n  permitted  complete for all life stages\n\nNames\n")
+
+    result = run_command("label r m --all-stages")
+    expect result.exit_code == 0 and result.stdout.starts_with("The label is permitted\n")
+  })
+}
+
 test "a label that can't be checked exits with 2" with scenarios {
   (options, message) = each(
     ("", "give a name or a life stage"),

@@ -17,8 +17,15 @@ pub fn assessment_text(batch: Batch, assessment: Assessment) -> Text {
 }
 
 pub fn label_text(verdict: LabelVerdict) -> Text {
-  var text =
-    line(if verdict.is_permitted() { "The label is permitted" } else { "The label is blocked" })
+  claim result.starts_with("The label is permitted\n") == verdict.is_permitted()
+  claim result.starts_with("The label is blocked\n") == not verdict.is_permitted()
+
+  var text = if verdict.is_permitted() {
+    "The label is permitted\n"
+  } else {
+    "The label is blocked\n"
+  }
+
   if verdict.name is some(name) { text.add(name_text(name)) }
   for stage in verdict.stages { text.add(stage_text(stage)) }
   text
@@ -46,22 +53,40 @@ fn cell(batch: Batch, measure: Measure, per: Measure) -> Text {
   }
 }
 
+// The text begins with the word for this verdict.
+spec fn announces(text: Str, is_permitted: Bool) -> Bool {
+  text.starts_with(if is_permitted { "  permitted  " } else { "  blocked    " })
+}
+
 fn stage_text(verdict: StageVerdict) -> Text {
-  verdict_text("complete for {verdict.life_stage}", verdict.blockers.map(nutrient_reason))
+  claim announces(result, verdict.is_permitted())
+
+  reasons = verdict.blockers.map(nutrient_reason)
+  verdict_text(verdict.is_permitted(), "complete for {verdict.life_stage}", reasons)
 }
 
 fn all_stages_text(verdicts: StageVerdicts) -> Text {
-  blocked = verdicts.stages.filter(each => not each.is_permitted())
-  verdict_text("complete for all life stages", blocked.map(blocking_stage_reason))
+  claim announces(result, verdicts.permits_all_stages())
+
+  reasons = verdicts.stages.filter(each => not each.is_permitted()).map(blocking_stage_reason)
+  verdict_text(verdicts.permits_all_stages(), "complete for all life stages", reasons)
 }
 
 fn name_text(verdict: NameVerdict) -> Text {
-  verdict_text("\"{verdict.product_name}\"", verdict.blockers.map(name_reason))
+  claim announces(result, verdict.is_permitted())
+
+  reasons = verdict.blockers.map(name_reason)
+  verdict_text(verdict.is_permitted(), "\"{verdict.product_name}\"", reasons)
 }
 
-fn verdict_text(subject: Str, reasons: [Text]) -> Text {
-  if reasons.is_empty() { return line("  permitted  {subject}") }
-  line("  blocked    {subject}") + reasons.map(reason => line("             - {reason}")).join("")
+fn verdict_text(is_permitted: Bool, subject: Str, reasons: [Text]) -> Text {
+  // A blocked claim is never printed without a reason, nor a permitted one with any.
+  proved require is_permitted == reasons.is_empty()
+
+  claim announces(result, is_permitted)
+
+  word = if is_permitted { "  permitted  " } else { "  blocked    " }
+  word + line(subject) + reasons.map(reason => line("             - {reason}")).join("")
 }
 
 // Names come from the input files, and one with a line break in it mustn't forge a verdict.

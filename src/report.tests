@@ -35,4 +35,4 @@ test "each gap says what's missing" {
     == "calcium can't be stated in g per g of phosphorus: the food has no phosphorus"
 }
 
-expect verdict_text("a\n  permitted  b", ["c"]).lines().size == 2
+expect verdict_text(false, "a\n  permitted  b", ["c"]).lines().size == 2
