@@ -13,7 +13,7 @@ SPEC.md is a brief, so these were decided here. Where there was a choice, it's t
 ## Rules that must always hold
 1. A food is called complete for a life stage exactly when, after cooking, it meets every minimum, maximum and ratio of that stage. Rounding never decides.
 2. An all-stages claim passes only if every listed life stage passes.
-3. Adding plain water never changes a dry-weight verdict.
+3. Adding plain water never changes a dry-weight verdict or a share without water, and never earns a name. The recipe is still accepted if its batch weight goes up by as much.
 4. Ingredient weights sum exactly to the batch weight, or the recipe is refused.
 5. An unknown nutrient value never supports a claim.
 6. A food is never named after an ingredient that it lacks, or has less of than the naming rule asks.

@@ -32,6 +32,15 @@ test "water doesn't move a value off its bound" {
   expect problem(protein(min: 300, max: 300), wet) is none
 }
 
+test "nor does more water on a line that's already there, or on several" {
+  var wet = with_water(with_water(stew(), 1), 2)
+  more: Amount = each(0.000001, 33.333333, 1_000_000)
+  wet.ingredients[each(2, 3)].kg += more
+  wet.batch_kg += more
+  wet.ingredients.swap(0, 3)
+  expect problem(protein(min: 300, max: 300), wet) is none
+}
+
 test "an unknown value doesn't pass a maximum, or even a minimum of zero" {
   var recipe = stew()
   recipe.ingredients[1].nutrients["protein"] = none

@@ -163,6 +163,7 @@ fn check_order(edit blockers: List<NameBlocker>, ingredients: [Ingredient], name
 
 // Returns the named ingredients' share together, or none if the whole weighs nothing.
 pub fn share_percent(ingredients: [Ingredient], named: [Name], whole: Whole) -> Fraction? {
+  claim (result is not none) == (whole_weight(ingredients, whole) > 0)
   claim if result is some(share) {
     share.numerator.value() == 100 * named_weight(ingredients, named)
       and share.denominator.value() == whole_weight(ingredients, whole)
