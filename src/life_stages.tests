@@ -41,6 +41,17 @@ test "nor does more water on a line that's already there, or on several" {
   expect problem(protein(min: 300, max: 300), wet) is none
 }
 
+test "nor does water that an ingredient has soaked up" {
+  var wet = Recipe { ..stew(), batch_kg: 140 }
+  edit rice = wet.ingredients[1]
+  rice.kg = 80
+  rice.moisture = 60
+  rice.kcal = 1375
+  rice.nutrients = Map.of_pairs([("protein", 37.5), ("calcium", 0), ("phosphorus", 500)])
+  expect problem(protein(min: 300, max: 300), wet) is none
+  expect problem(protein(min: 75, max: 75, per: :energy), wet) is none
+}
+
 test "an unknown value doesn't pass a maximum, or even a minimum of zero" {
   var recipe = stew()
   recipe.ingredients[1].nutrients["protein"] = none

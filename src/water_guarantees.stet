@@ -5,7 +5,7 @@ import ./name_rules { earns_name, named_weight, weight_without_water }
 import ./naming { Named, NamingRule, check_name, share_percent }
 import ./nutrient_rules { brings, content, is_analysed, is_complete, is_known, meets }
 import ./nutrition { Measure, restate }
-import ./recipe { Batch, CookingLosses, Ingredient, Name, Recipe }
+import ./recipe { Amount, Batch, Ingredient, Name, Recipe }
 import ./recipe_rules { has_possible_analysis, is_acceptable }
 
 spec fn solids(ingredients: [Ingredient]) -> [Ingredient] {
@@ -176,4 +176,51 @@ pub proof fn a_wetter_recipe_is_accepted(dry: Batch, wet: Recipe, at: Int) {
   claim differ_only_in_water(dry.recipe, wet)
 
   prove is_acceptable(wet)
+}
+
+// `wet` is the same ingredient after it has soaked up water: its weight and its analysis have
+// changed, but not how much it holds of anything else.
+spec fn is_soaked(dry: Ingredient, wet: Ingredient) -> Bool {
+  dry.moisture < 100
+    and wet.moisture < 100
+    and dry.kg.units * (1_000_000 - dry.moisture.units)
+      == wet.kg.units * (1_000_000 - wet.moisture.units)
+    and total(dry, dry.kcal) == total(wet, wet.kcal)
+    and every name: Text {
+      total(dry, dry.nutrients.get(name) else none) == total(wet, wet.nutrients.get(name) else none)
+    }
+}
+
+spec fn total(ingredient: Ingredient, per_kg: Amount?) -> Int? {
+  ingredient.kg.units * (try per_kg).units
+}
+
+spec fn soaks_one_ingredient(dry: Recipe, wet: Recipe, at: Int) -> Bool {
+  dry.ingredients.get(at) is some(before)
+    and wet.ingredients.get(at) is some(after)
+    and is_soaked(before, after)
+    and identical(wet.ingredients, dry.ingredients.with_item_at(at, after))
+    and identical(wet, Recipe { ..dry, ingredients: wet.ingredients, batch_kg: wet.batch_kg })
+}
+
+proof fn soaking_brings_nothing(dry: Recipe, wet: Recipe, at: Int, measure: Measure) {
+  require soaks_one_ingredient(dry, wet, at)
+
+  claim is_known(dry, measure) == is_known(wet, measure)
+  claim content(dry, measure) == content(wet, measure)
+
+  prove brings(dry.ingredients[at], measure) == brings(wet.ingredients[at], measure)
+}
+
+pub proof fn soaking_never_changes_a_life_stage(dry: Batch, wet: Batch, at: Int, profile: Profile) {
+  require soaks_one_ingredient(dry.recipe, wet.recipe, at)
+
+  claim if check_stage(dry, profile) returns before {
+    if check_stage(wet, profile) returns after { before.is_permitted() == after.is_permitted() }
+  }
+
+  prove every limit in profile.limits { meets(dry.recipe, limit) == meets(wet.recipe, limit) } by {
+    soaking_brings_nothing(dry.recipe, wet.recipe, at, :nutrient(limit.nutrient, limit.unit))
+    soaking_brings_nothing(dry.recipe, wet.recipe, at, limit.per)
+  }
 }
