@@ -36,6 +36,7 @@ pub NotListed is Shown {
 pub data Assessment { life_stages: StageVerdicts, names: List<NameVerdict> }
 
 pub fn assess(batch: Batch, market: Market) -> Assessment {
+  claim never panics
   claim fails == not lists_stage(market, batch.recipe, :all_stages)
   claim if succeeds {
     result.life_stages.permits_all_stages() == has_stage(batch.recipe, market, :all_stages)
@@ -156,6 +157,8 @@ spec fn answers_name(
 }
 
 pub fn check_label(batch: Batch, market: Market, label: Label) -> LabelVerdict {
+  claim never panics
+
   // It only fails if the market doesn't list something that the label claims.
   claim succeeds
     == ((if label.name is some(wanted) { lists_style(market, wanted) } else { true })

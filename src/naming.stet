@@ -4,7 +4,7 @@ import json { Json }
 import ./fraction { Fraction }
 import ./name_rules {
   earns_name, falls_short, is_at_least, is_heaviest_first, is_in_order_or_listed, is_met_or_listed,
-  is_misordered, is_right_on_name, named_weight, omits_no_blocker, really_blocks,
+  is_misordered, is_right_on_name, named_weight, omits_no_blocker, really_blocks, weight_with_water,
   weight_without_water, whole_weight,
 }
 import ./recipe { Batch, Ingredient, Name, Number, Percent }
@@ -61,7 +61,14 @@ pub fn check_name(batch: Batch, rule: NamingRule, named: Named) -> NameVerdict {
   }
 }
 
+// A batch's weights can't overflow, since they sum to its own.
+pub spec fn can_be_added_up(ingredients: [Ingredient]) -> Bool {
+  weight_with_water(ingredients) <= Int.max_value()
+}
+
 fn name_blockers(ingredients: [Ingredient], rule: NamingRule, named: Named) -> List<NameBlocker> {
+  proved require can_be_added_up(ingredients)
+
   claim result.is_empty() == earns_name(ingredients, rule, named)
   claim every blocker in result { really_blocks(ingredients, rule, named, blocker) }
   claim omits_no_blocker(ingredients, rule, named, result)
@@ -97,6 +104,9 @@ fn check_share(
   whole: Whole,
   min: Percent,
 ) {
+  proved require can_be_added_up(ingredients)
+  proved require weight_without_water(ingredients) > 0
+
   claim blockers.is_empty()
     == ((old blockers).is_empty()
       and is_at_least(named_weight(ingredients, named), whole_weight(ingredients, whole), min))
@@ -122,6 +132,9 @@ fn check_each_share(
   named: [Name],
   min: Percent,
 ) {
+  proved require can_be_added_up(ingredients)
+  proved require weight_without_water(ingredients) > 0
+
   claim blockers.is_empty()
     == ((old blockers).is_empty() and every name in named {
       is_at_least(named_weight(ingredients, [name]), weight_without_water(ingredients), min)
@@ -147,6 +160,8 @@ fn check_each_share(
 
 // Ingredients of equal weight may come in either order.
 fn check_order(edit blockers: List<NameBlocker>, ingredients: [Ingredient], named: [Name]) {
+  proved require can_be_added_up(ingredients)
+
   claim blockers.is_empty() == ((old blockers).is_empty() and is_heaviest_first(ingredients, named))
   claim (old blockers).is_prefix_of(blockers)
   claim is_in_order_or_listed(ingredients, named, blockers)
@@ -163,6 +178,8 @@ fn check_order(edit blockers: List<NameBlocker>, ingredients: [Ingredient], name
 
 // Returns the named ingredients' share together, or none if the whole weighs nothing.
 pub fn share_percent(ingredients: [Ingredient], named: [Name], whole: Whole) -> Fraction? {
+  proved require can_be_added_up(ingredients)
+
   claim (result is not none) == (whole_weight(ingredients, whole) > 0)
   claim if result is some(share) {
     share.numerator.value() == 100 * named_weight(ingredients, named)
@@ -181,6 +198,8 @@ pub fn share_percent(ingredients: [Ingredient], named: [Name], whole: Whole) -> 
 
 // Returns the milligrams of the ingredients that count as any of `named`.
 fn weight_of(ingredients: [Ingredient], named: [Name]) -> Int {
+  proved require can_be_added_up(ingredients)
+
   claim result == named_weight(ingredients, named)
 
   ingredients.sum(

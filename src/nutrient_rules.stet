@@ -100,6 +100,8 @@ pub spec fn is_analysed(ingredients: [Ingredient], measure: Measure) -> Bool {
 
 // What the cooked batch holds, times 10^24. It only means something if `is_known`.
 pub spec fn content(recipe: Recipe, measure: Measure) -> Int {
+  claim result >= 0
+
   mixed = recipe.ingredients.sum(each => brings(each, measure))
   kept = 1_000_000 - (stated_loss(recipe, measure) else 0)
   mixed * kept * (conversion(recipe, measure) else 0)

@@ -50,7 +50,10 @@ pub fn restate(batch: Batch, measure: Measure, per: Measure) -> Fraction {
 // weight, the analysis, the share that's kept and the change of unit, so nothing is rounded.
 fn cooked_total(recipe: Recipe, measure: Measure) -> Integer {
   claim succeeds == is_known(recipe, measure)
-  claim if succeeds { result.value() == content(recipe, measure) }
+  claim if succeeds {
+    result.value() == content(recipe, measure) and not result.negative
+  }
+
   claim if fails Gap(gap) {
     gap.measure == measure and gap.cause is not :none_in_food and is_real_gap(recipe, gap)
   }

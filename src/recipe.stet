@@ -87,6 +87,7 @@ pub type Batch { pub readonly recipe: Recipe }
   claim is_acceptable(@recipe)
 
 pub fn Batch.new(take recipe: Recipe) -> Batch {
+  claim never panics
   claim succeeds == is_acceptable(old recipe)
   claim if succeeds { identical(result.recipe, old recipe) }
 
