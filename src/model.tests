@@ -1,11 +1,12 @@
 // Compares the library with a plain model of the rules, on generated recipes. The model works in
 // small whole numbers, so that values often land exactly on a bound, and calls none of the code.
 import ./fixtures { batch_of }
-import ./labels { Label, Market, NameClaim, check_label }
+import ./labels { Label, Market, NameClaim, assess, check_label }
 import ./life_stages { Limit, Profile }
 import ./naming { Named, NamingRule }
 import ./nutrition { Measure }
 import ./recipe { CookingLosses, Ingredient, Number, Percentage, Recipe }
+import ./report { assessment_text, label_text }
 
 type Small = Int where 0 <= it <= 4
 type Weight = Int where 1 <= it <= 4
@@ -144,17 +145,19 @@ fn Food.may_be_named(self, meats: [Meat], shares: Shares) -> Bool {
     and (not shares.heaviest_first or weights.reversed().is_sorted())
 }
 
-test "names match the model" (food: Food, shares: Shares) {
-  rule = NamingRule {
+fn Shares.rule(self) -> NamingRule {
+  NamingRule {
     style: "dinner",
     wording: "* dinner",
-    min_share: percent(shares.together),
-    min_share_with_water: percent(shares.with_water),
-    min_share_each: percent(shares.each),
-    heaviest_first: shares.heaviest_first,
+    min_share: percent(@together),
+    min_share_with_water: percent(@with_water),
+    min_share_each: percent(@each),
+    heaviest_first: @heaviest_first,
   }
+}
 
-  market = Market { profiles: [], naming_rules: [rule] }
+test "names match the model" (food: Food, shares: Shares) {
+  market = Market { profiles: [], naming_rules: [shares.rule()] }
   choices: List<List<Meat>> = [[:beef], [:beef, :lamb], [:lamb, :beef], [:duck, :beef, :lamb]]
   for meats in choices {
     named = Named.of(meats.map(meat => Text(meat.name))) else panic("they differ")
@@ -162,4 +165,63 @@ test "names match the model" (food: Food, shares: Shares) {
     expect check_label(batch_of(food.recipe()), market, label).is_permitted()
       == food.may_be_named(meats, shares)
   }
+}
+
+fn verdict_line(is_permitted: Bool, subject: Str) -> Text {
+  if is_permitted { "  permitted  {subject}" } else { "  blocked    {subject}" }
+}
+
+// Returns the printed verdicts, and checks that just the blocked ones are followed by a reason.
+fn printed_verdicts(text: Str) -> List<Text> {
+  lines = text.lines().map(line => Text(line))
+  for at in 1..lines.size {
+    if lines[at - 1].starts_with("  blocked") { expect lines[at].starts_with("             - ") }
+    if lines[at - 1].starts_with("  permitted") { expect not lines[at].starts_with("   ") }
+  }
+
+  expect not lines[lines.size - 1].starts_with("  blocked")
+  lines.filter(line => line.starts_with("  permitted") or line.starts_with("  blocked"))
+}
+
+test "the printed verdicts match the model" (
+  food: Food,
+  adult: Bound,
+  puppy: Bound,
+  shares: Shares,
+) {
+  batch = batch_of(food.recipe())
+  market = Market {
+    profiles: [
+      Profile { species: "dog", life_stage: "adult", limits: [adult.limit()] },
+      Profile { species: "cat", life_stage: "adult", limits: [puppy.limit()] },
+      Profile { species: "dog", life_stage: "puppy", limits: [puppy.limit()] },
+    ],
+    naming_rules: [shares.rule()],
+  }
+
+  is_complete = food.meets(adult) and food.meets(puppy)
+  stages: List<Text> = [
+    verdict_line(food.meets(adult), "complete for adult"),
+    verdict_line(food.meets(puppy), "complete for puppy"),
+  ]
+
+  var meats = List<Meat>()
+  for part in food.parts() {
+    if part.meat is some(meat) { _ = meats.push_unique(meat) }
+  }
+
+  expect printed_verdicts(assessment_text(batch, assess(batch, market)))
+    == stages
+      + [verdict_line(is_complete, "complete for all life stages")]
+      + meats.map(meat => verdict_line(food.may_be_named([meat], shares), "\"{meat.name} dinner\""))
+
+  label = Label {
+    name: NameClaim { style: "dinner", named: ["beef", "lamb"] },
+    complete_for: :all_stages,
+  }
+
+  text = label_text(check_label(batch, market, label))
+  is_named = food.may_be_named([:beef, :lamb], shares)
+  expect text.starts_with("The label is permitted\n") == (is_named and is_complete)
+  expect printed_verdicts(text) == [verdict_line(is_named, `"beef and lamb dinner"`)] + stages
 }

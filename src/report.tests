@@ -1,5 +1,5 @@
 import ./fixtures { batch_of, stew }
-import ./life_stages { Limit, Profile, check_stage }
+import ./life_stages { Limit, Profile, check_stage, check_stages }
 import ./recipe { Recipe }
 
 fn reason(recipe: Recipe, limit: Limit) -> Text {
@@ -36,3 +36,38 @@ test "each gap says what's missing" {
 }
 
 expect verdict_text(false, "a\n  permitted  b", ["c"]).lines().size == 2
+
+test "a food that's cooked away to nothing has no figures" {
+  var recipe = stew()
+  recipe.cooking_losses.water = 100
+  recipe.cooking_losses.dry_matter = 100
+  recipe.cooking_losses.energy = none
+  batch = batch_of(recipe)
+  expect yield_text(batch) == "After cooking: nothing is left\n"
+  expect nutrient_table(batch).lines()[1].words().list() == ["protein", "g", "undefined", "unknown"]
+  expect reason(recipe, calcium).ends_with("the food has no dry matter")
+}
+
+test "the all-stages line names each blocked stage, and each of its nutrients once" {
+  short = Limit { ..calcium, min: 13 }
+  profiles = [
+    Profile {
+      species: "dog",
+      life_stage: "puppy",
+      limits: [short, Limit { ..short, per: :energy }],
+    },
+    Profile { species: "dog", life_stage: "adult", limits: [calcium] },
+    Profile {
+      species: "dog",
+      life_stage: "senior",
+      limits: [Limit { ..calcium, nutrient: "zinc" }, calcium, short],
+    },
+  ]
+
+  verdicts = check_stages(batch_of(stew()), profiles) else panic("dogs are listed")
+  expect all_stages_text(verdicts).lines().map(each => each.trim()) == [
+    "blocked    complete for all life stages",
+    "- puppy is blocked by calcium",
+    "- senior is blocked by zinc and calcium",
+  ]
+}

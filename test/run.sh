@@ -25,5 +25,13 @@ expect_exit 1 "$PROGRAM" label "$sample/recipe.json" "$sample/market.json" --all
 expect_exit 2 "$PROGRAM" report missing "$sample/market.json"
 grep -q 'no such file or folder' err
 
+# A verdict that couldn't be written is neither "permitted" nor "blocked".
+to_full_disk() { "$@" > /dev/full; }
+if [ -w /dev/full ]; then
+  expect_exit 3 to_full_disk "$PROGRAM" label "$sample/recipe.json" "$sample/market.json" \
+    --stage puppy
+  grep -q 'the output is incomplete' err
+fi
+
 expect_exit 0 "$PROGRAM" --help
 grep -q usage out
