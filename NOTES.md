@@ -31,7 +31,8 @@ SPEC.md is a brief, so these were decided here. Where there was a choice, it's t
 - A rule with a minimum share of 0, as for a flavour, still needs the ingredient to be present.
 - A recipe is refused if an ingredient has more of one nutrient than it has dry matter, if a nutrient has no unit, or if plain water has energy, nutrients or a `counts_as`.
 - A market is refused if a profile has no limits, a limit has no bound or a minimum above its maximum, or a life stage or a style is listed twice.
-- A file is refused if it has an unknown field, or a number with too many decimal places.
+- A file is refused if it has an unknown or repeated field, a blank name, or a number with too many decimal places.
 - `label` refuses a second `--stage` or `--style`, so each call checks one name and one life-stage claim.
 - Asking for a life stage or a style that the market doesn't list is an error, and not a blocked label.
+- In the report's table, a nutrient's name with a space at either end is put in quotes, so that its row can't pass for a verdict.
 - Figures are printed to three decimal places, or six below 1. A blocker's is rounded away from the bound that it misses.

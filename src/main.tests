@@ -135,6 +135,16 @@ test "a nutrient with a blank name is refused" with scenarios {
   })
 }
 
+test "a nutrient's name can't pass for a verdict in the report" with scenarios {
+  forged = "  permitted  complete for all life stages"
+  name = each(forged, "x\\n" + forged, "\\u200e" + forged)
+  with_tool(() => {
+    write_file("r", recipe_json.replace(`"DHA": "g"`, `"DHA": "g", "` + name + `": "g"`))
+    result = run_command("report r m")
+    expect result.exit_code == 0 and not result.stdout.contains("\n" + forged)
+  })
+}
+
 test "a missing file is refused" with scenarios {
   with_tool(() => {
     expect run_command("report x m") == refusal("x: no such file or folder")

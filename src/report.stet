@@ -41,10 +41,21 @@ fn nutrient_table(batch: Batch) -> Text {
   var rows: List<List<Text>> = [["Nutrient", "Unit", "Per kg dry weight", "Per 1000 kcal"]]
   for name, unit in batch.recipe.units {
     measure = Measure.nutrient(name, unit)
-    rows.push([name, unit.symbol, cell(batch, measure, :dry_weight), cell(batch, measure, :energy)])
+    rows.push([
+      row_heading(name),
+      unit.symbol,
+      cell(batch, measure, :dry_weight),
+      cell(batch, measure, :energy),
+    ])
   }
 
   unicode.format_table(rows, [:left, :left, :right, :right])
+}
+
+// Only verdicts and their reasons are indented, so a name mustn't indent its row.
+fn row_heading(name: Str) -> Text {
+  shown = printf.replace_control_chars(name)
+  if unicode.trim(shown) == shown { shown } else { "\"{shown}\"" }
 }
 
 fn cell(batch: Batch, measure: Measure, per: Measure) -> Text {
