@@ -3,7 +3,7 @@
 import ./fraction { Fraction }
 import ./life_stages { Limit, NutrientProblem, Profile, StageVerdict }
 import ./nutrition { Gap, Measure }
-import ./recipe { Amount, Ingredient, Percent, Recipe, Unit }
+import ./recipe { Ingredient, Recipe }
 
 pub spec fn is_complete(recipe: Recipe, profile: Profile) -> Bool {
   every limit in profile.limits { meets(recipe, limit) }

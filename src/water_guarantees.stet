@@ -1,12 +1,12 @@
 // Adding plain water never harms a recipe: it's still accepted, and only a share that includes
 // water can change.
 import ./life_stages { Limit, Profile, check_limit, check_stage, check_stages }
-import ./name_rules { earns_name, named_weight, weight_without_water }
+import ./name_rules { named_weight, weight_without_water }
 import ./naming { Named, NamingRule, check_name, share_percent }
 import ./nutrient_rules { brings, content, is_analysed, is_complete, is_known, meets }
-import ./nutrition { Measure, restate }
+import ./nutrition { Measure }
 import ./recipe { Amount, Batch, Ingredient, Name, Recipe }
-import ./recipe_rules { has_possible_analysis, is_acceptable }
+import ./recipe_rules { is_acceptable }
 
 spec fn solids(ingredients: [Ingredient]) -> [Ingredient] {
   ingredients.filter(each => each.moisture < 100)
@@ -175,6 +175,7 @@ pub proof fn a_wetter_recipe_is_accepted(dry: Batch, wet: Recipe, at: Int) {
   claim identical(Batch(wet).recipe, wet)
   claim differ_only_in_water(dry.recipe, wet)
 
+  // Both sides of the sum rise by the same weight, and no analysis changes.
   prove is_acceptable(wet)
 }
 
