@@ -17,7 +17,7 @@ SPEC.md is a brief, so these were decided here. Where there was a choice, it's t
 4. Ingredient weights sum exactly to the batch weight, or the recipe is refused.
 5. An unknown nutrient value never supports a claim.
 6. A food is never named after an ingredient that it lacks, or has less of than the naming rule asks.
-7. Every claim that's blocked says which nutrient or ingredient blocks it.
+7. Every claim that's blocked says which nutrient or ingredient blocks it, and what it says is true.
 8. Every claim that the command is given is checked, or the call is refused.
 
 ## Other rules
@@ -28,11 +28,11 @@ SPEC.md is a brief, so these were decided here. Where there was a choice, it's t
 - Cooking losses are taken as given. The loss of dry matter isn't checked against those of the nutrients.
 - Names of nutrients, species, stages, styles and ingredients match exactly, including their case.
 - An ingredient counts as at most one thing, and ingredients that count as the same thing add up. A name can't list one twice.
+- If a named ingredient is absent, the name's blockers list only what's absent, and not the shares or the order.
 - A rule with a minimum share of 0, as for a flavour, still needs the ingredient to be present.
 - A recipe is refused if an ingredient has more of one nutrient than it has dry matter, if a nutrient has no unit, or if plain water has energy, nutrients or a `counts_as`.
 - A market is refused if a profile has no limits, a limit has no bound or a minimum above its maximum, or a life stage or a style is listed twice.
 - A file is refused if it has an unknown or repeated field, a blank name, or a number with too many decimal places.
-- `label` refuses a second `--stage` or `--style`, so each call checks one name and one life-stage claim.
 - Asking for a life stage or a style that the market doesn't list is an error, and not a blocked label.
 - In the report's table, a nutrient's name with a space at either end is put in quotes, so that its row can't pass for a verdict.
 - Figures are printed to three decimal places, or six below 1. A blocker's is rounded away from the bound that it misses.

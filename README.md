@@ -18,7 +18,7 @@ A Stet library, with a small command, that checks a pet food recipe against a ma
                  - calcium is 19.695 g per kg dry weight, above the maximum of 18
                  - DHA can't be stated in mg per 1000 kcal: DHA is unknown in chicken liver
 
-Repeat `--named` for a name with several ingredients. To get each nutrient by dry weight and by energy, with a verdict on every life stage and every one-ingredient name ([sample/report.txt](sample/report.txt)):
+Repeat `--named` for a name with several ingredients. A second `--stage` or `--style` is refused, so check each in its own call. To get each nutrient by dry weight and by energy, with a verdict on every life stage and every one-ingredient name ([sample/report.txt](sample/report.txt)):
 
     $ tmp/main report sample/recipe.json sample/market.json
 
@@ -66,21 +66,42 @@ pub fn is_chicken_dinner_for_puppies(recipe_json: Str, market_json: Str) -> Bool
 `labels.assess` gives the report's verdicts, each with its `blockers` as data. `nutrition.restate` gives one nutrient as an exact fraction.
 
 ## What's proved
-For every call of the library that returns:
-- A life stage is permitted exactly when the cooked food meets all of its minimums, maximums and ratios, with no rounding. Its blockers are exactly the limits that it misses. [src/nutrient_rules.stet](src/nutrient_rules.stet) defines meeting one.
+These hold for every input, in exact arithmetic. `Batch.new`, `assess` and `check_label` are also proved never to panic, short of running out of memory.
+
+**Recipes** ([src/recipe_rules.stet](src/recipe_rules.stet))
+- A recipe is accepted exactly when its weights sum to the batch weight, each nutrient has a unit and fits in its ingredient's dry matter, and its plain water holds nothing. Nothing else can be assessed.
+
+**Life stages** ([src/nutrient_rules.stet](src/nutrient_rules.stet))
+- A life stage is permitted exactly when the cooked food meets all of its minimums, maximums and ratios, with no rounding.
+- Its blockers are exactly the limits that it misses, and each one's reason is true: the figure and the bound, or why there's no figure. A list of ingredients with an unknown value has all of them, and no others.
 - An all-stages claim passes exactly when the species has life stages listed, and every one passes.
-- Adding plain water never changes the verdict on a nutrient limit or a life stage.
 - A life stage is never permitted if a value or a cooking loss that one of its limits needs is unknown.
-- In any batch that's assessed, the ingredient weights sum exactly to the batch weight.
-- A name is permitted exactly when its ingredients are present, have the rule's shares, and are in order if the rule asks. [src/name_rules.stet](src/name_rules.stet) defines that.
-- A label is permitted exactly when both its name and its life stages are.
+
+**Names** ([src/name_rules.stet](src/name_rules.stet))
+- A name is permitted exactly when its ingredients are present, have the rule's shares, and are in order if the rule asks.
+- Each blocker is true of the ingredients that it names, with the right share and minimum. Every absent ingredient is listed. If none is absent, so is every share that's short and every pair of neighbours that's out of order.
+
+**Assessments and labels** ([src/labels.stet](src/labels.stet))
+- `assess` gives such a verdict for each life stage of the species, and for each thing that an ingredient counts as under each naming rule, and no others.
+- `check_label` gives one for each claim on the label, and permits it exactly when all of them pass.
+- They only fail if the market doesn't list the species, the life stage or the style that they need.
+
+**Water** ([src/water_guarantees.stet](src/water_guarantees.stet))
+- Two accepted recipes that differ only in their plain water, on any number of lines, get the same verdict on each limit, each life stage and all stages. They have the same shares without water.
+- More plain water never earns a name, and only loses one whose rule has a `min_share_with_water`.
+- A recipe is still accepted after water is added to a line of plain water, or as a new line with no analysis, if its batch weight goes up by as much.
+- Water that's soaked into an ingredient never changes a life stage's verdict, if both recipes are accepted and the new analysis gives exactly the same totals. It does count toward that ingredient's share.
+
+**The command** ([src/main.stet](src/main.stet), [src/report.stet](src/report.stet))
+- Once the options are read, `label` only exits with 0 if every claim in them was checked, and the label is permitted.
+- The word "permitted" or "blocked" is the library's verdict, for the label, a name, a life stage and all life stages. A blocked name or life stage always has a reason under it, as does the line for all life stages.
 
 ## What's only tested
-- Reading the JSON and the options, the printed text, and the exit codes.
-- That a valid recipe is accepted, and that one with an impossible analysis is refused.
-- The details in a blocker: its figure, why a value is unknown, and which ingredient blocks a name.
-- That the report tries every one-ingredient name, and the cooked weight and moisture that it prints.
+- Reading the JSON and the options. That includes refusing a second `--stage` or `--style`, and that the files which were named are the ones that are checked.
+- The rest of the printed text: that each verdict is printed, in order and beside its own subject, the product's name, the wording and rounding of the reasons, the table of nutrients, and the cooked weight and moisture.
+- The other exit codes, and the reason that's given for refusing a recipe.
 
-The verdicts are also compared with a plain model on generated recipes, and with Python's fractions on one of 1,000 ingredients. That report takes 0.2 s, and one of 10,000 ingredients takes 5 s.
+The verdicts, both as data and as printed, are also compared with a plain model on generated recipes, and the printed ones with Python's fractions on a recipe of 1,000 ingredients. That report takes 0.2 s, and one of 10,000 ingredients takes 5 s.
 
-The ranges of numbers and the rules on a market's tables are checked at run time. JSON that breaks one is refused, and code that builds such a value panics.
+## What's checked at run time
+The ranges of numbers, that names aren't blank, and the rules on a market's tables. JSON that breaks one is refused, and code that builds such a value panics.
