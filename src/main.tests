@@ -127,6 +127,26 @@ test "a misspelled field is refused, and doesn't drop a limit" with scenarios {
   })
 }
 
+test "all stages can't skip a life stage whose species is spelled another way" with scenarios {
+  // The sample has too much calcium for this life stage.
+  stage = `, "life_stage": "large-breed puppy"`
+  species = each(`"Dog"`, `"dog "`)
+  with_tool(() => {
+    write_file("m", market_json.replace(`"dog"` + stage, species + stage))
+    expect run_command(each("label r m --all-stages", "report r m"))
+      == refusal(`m: "profiles": spells one species in two ways`)
+  })
+}
+
+test "a name's order can't leave out an ingredient that's spelled another way" with scenarios {
+  // There's 440 kg of chicken and 120 kg of rice. The thigh is 380 kg of that chicken.
+  with_tool(() => {
+    write_file("r", recipe_json.replace(`"chicken", "kcal": 1700`, `"Chicken", "kcal": 1700`))
+    expect run_command("label r m --named rice --named chicken --style dinner")
+      == refusal(`r: ingredients count as "Chicken" and as "chicken", so spell them one way`)
+  })
+}
+
 test "a nutrient with a blank name is refused" with scenarios {
   with_tool(() => {
     write_file("r", recipe_json.replace(`"DHA": "g"`, `"DHA": "g", " ": "g"`))
