@@ -1,9 +1,12 @@
 // Harm that must never happen, stated about the library's own functions without restating its
 // rules. What water can't do is in water_guarantees.stet.
+import ./labels { Label, Market, assess, check_label }
 import ./life_stages { Limit, Profile, check_stage }
-import ./nutrient_rules { meets }
+import ./naming { Named, NamingRule, check_name }
+import ./nutrient_rules { is_complete, meets }
 import ./nutrition { Measure }
-import ./recipe { Batch, Recipe }
+import ./recipe { Batch, Name, Recipe }
+import ./spelling { reading }
 
 // Something that a limit needs is missing from an analysis or from the cooking losses.
 spec fn is_missing(recipe: Recipe, measure: Measure) -> Bool {
@@ -26,4 +29,24 @@ pub proof fn an_unknown_never_supports_a_claim(batch: Batch, profile: Profile, l
   claim if check_stage(batch, profile) returns verdict { not verdict.is_permitted() }
 
   prove not meets(batch.recipe, limit)
+}
+
+// All stages never passes while the food fails a life stage of its species, however that's spelled.
+pub proof fn all_stages_skips_no_life_stage(batch: Batch, market: Market, profile: Profile) {
+  require market.profiles.has(profile)
+  require reading(profile.species) == reading(batch.recipe.species)
+  require not is_complete(batch.recipe, profile)
+
+  claim if assess(batch, market) returns found { not found.life_stages.permits_all_stages() }
+  claim if check_label(batch, market, Label { complete_for: :all_stages }) returns verdict {
+    not verdict.is_permitted()
+  }
+}
+
+// A name is never permitted on weights that leave out some of an ingredient that it names.
+pub proof fn a_name_skips_no_ingredient(batch: Batch, rule: NamingRule, named: Named, other: Name) {
+  require any each in batch.recipe.ingredients { each.counts_as == other }
+  require any name in named { reading(name) == reading(other) and name != other }
+
+  claim if check_name(batch, rule, named) returns verdict { not verdict.is_permitted() }
 }
