@@ -26,7 +26,7 @@ SPEC.md is a brief, so these were decided here. Where there was a choice, it's t
 - A limit per something that the food has none of is blocked, even if it's only a minimum.
 - Energy comes from the analyses, and is never estimated from protein and fat.
 - Cooking losses are taken as given. The loss of dry matter isn't checked against those of the nutrients.
-- Names of nutrients, species, stages, styles and ingredients match exactly, including their case.
+- Names of nutrients, species, stages, styles and ingredients match exactly, including their case. So a file is refused if it spells one species, one species' life stage, one style or one `counts_as` in two ways that differ only in case, spacing, invisible characters or how an accent is encoded.
 - An ingredient counts as at most one thing, and ingredients that count as the same thing add up. A name can't list one twice.
 - If a named ingredient is absent, the name's blockers list only what's absent, and not the shares or the order.
 - A rule with a minimum share of 0, as for a flavour, still needs the ingredient to be present.

@@ -69,7 +69,7 @@ pub fn is_chicken_dinner_for_puppies(recipe_json: Str, market_json: Str) -> Bool
 These hold for every input, in exact arithmetic. `Batch.new`, `assess` and `check_label` are also proved never to panic, short of running out of memory.
 
 **Recipes** ([src/recipe_rules.stet](src/recipe_rules.stet))
-- A recipe is accepted exactly when its weights sum to the batch weight, each nutrient has a unit and fits in its ingredient's dry matter, and its plain water holds nothing. Nothing else can be assessed.
+- A recipe is accepted exactly when its weights sum to the batch weight, each nutrient has a unit and fits in its ingredient's dry matter, its plain water holds nothing, and each `counts_as` is spelled one way. Nothing else can be assessed.
 
 **Life stages** ([src/nutrient_rules.stet](src/nutrient_rules.stet))
 - A life stage is permitted exactly when the cooked food meets all of its minimums, maximums and ratios, with no rounding.
@@ -86,6 +86,9 @@ These hold for every input, in exact arithmetic. `Batch.new`, `assess` and `chec
 - `check_label` gives one for each claim on the label, and permits it exactly when all of them pass.
 - They only fail if the market doesn't list the species, the life stage or the style that they need.
 
+**Spelling** ([src/guarantees.stet](src/guarantees.stet))
+- No life stage is left out of an all-stages claim, and no ingredient out of a permitted name's weights, for being spelled `Dog` in one place and `dog` in another. A real misspelling, such as `dgo`, is taken for something else.
+
 **Water** ([src/water_guarantees.stet](src/water_guarantees.stet))
 - Two accepted recipes that differ only in their plain water, on any number of lines, get the same verdict on each limit, each life stage and all stages. They have the same shares without water.
 - More plain water never earns a name, and only loses one whose rule has a `min_share_with_water`.
@@ -99,6 +102,7 @@ These hold for every input, in exact arithmetic. `Batch.new`, `assess` and `chec
 ## What's only tested
 - Reading the JSON and the options. That includes refusing a second `--stage` or `--style`, and that the files which were named are the ones that are checked.
 - The rest of the printed text: that each verdict is printed, in order and beside its own subject, the product's name, the wording and rounding of the reasons, the table of nutrients, and the cooked weight and moisture.
+- Which spellings count as one name: those that differ only in case, spacing, invisible characters or how an accent is encoded.
 - The other exit codes, and the reason that's given for refusing a recipe.
 
 The verdicts, both as data and as printed, are also compared with a plain model on generated recipes, and the printed ones with Python's fractions on a recipe of 1,000 ingredients. That report takes 0.2 s, and one of 10,000 ingredients takes 5 s.

@@ -6,14 +6,17 @@ import ./name_rules { earns_name, is_right_on_name }
 import ./naming { NameVerdict, Named, NamingRule, check_name, nameable }
 import ./nutrient_rules { are_right_on_stages, is_complete }
 import ./recipe { Batch, Name, Recipe }
+import ./spelling { find_two_spellings, reading }
 
-// A repeat is refused, since a label could otherwise pass by the looser of the two.
+// A repeat is refused, since a label could otherwise pass by the looser of the two. So is a
+// second spelling of a species, whose life stages an all-stages claim would skip.
 pub type Profiles = List<Profile>
-  where Set.of(it.map(each => (each.species, each.life_stage))).size == it.size,
-    "lists a life stage twice for one species"
+  where Set.of(it.map(each => (each.species, reading(each.life_stage)))).size == it.size,
+    "lists a life stage twice for one species",
+    find_two_spellings(it.map(each => each.species)) is none, "spells one species in two ways"
 
 pub type NamingRules = List<NamingRule>
-  where Set.of(it.map(each => each.style)).size == it.size, "lists a style twice"
+  where Set.of(it.map(each => reading(each.style))).size == it.size, "lists a style twice"
 
 pub data Market { profiles: Profiles, naming_rules: NamingRules }
 

@@ -73,13 +73,14 @@ test "a claim that the market doesn't list is refused, and doesn't pass untested
   expect permits(Label { name: name("feast", ["chicken"]) }) fails NotListed.style("feast")
 }
 
-test "a market can't list a life stage or a style twice" {
-  expect json.decode_strict<Market>(market_json.replace("puppy", "adult")) fails json.Error {
+test "a market can't list a life stage or a style twice, even in another spelling" {
+  (stage, style) = each(("adult", "dinner"), ("Adult", "Dinner"), ("adult ", " dinner"))
+  expect json.decode_strict<Market>(market_json.replace("puppy", stage)) fails json.Error {
     path: "profiles",
     ..,
   }
 
-  expect json.decode_strict<Market>(market_json.replace("pure", "dinner")) fails json.Error {
+  expect json.decode_strict<Market>(market_json.replace("pure", style)) fails json.Error {
     path: "naming_rules",
     ..,
   }

@@ -1,6 +1,7 @@
 // A recipe as its maker supplies it, and the checks that it has to pass before it's assessed.
 import json { Json }
-import ./recipe_rules { has_possible_analysis, is_acceptable }
+import ./recipe_rules { has_possible_analysis, is_acceptable, spells_each_thing_one_way }
+import ./spelling { find_two_spellings }
 
 // Every number has a fixed count of decimal places, so that all the arithmetic on them is exact.
 pub type Number = Decimal(6)
@@ -61,6 +62,7 @@ pub type RecipeError =
   | no_unit(ingredient: Text, nutrient: Text)
   | more_than_dry_matter(ingredient: Text, nutrient: Text)
   | water_is_not_plain(ingredient: Text)
+  | spelled_two_ways(Text, Text)
 
 pub RecipeError is Shown {
   fn text(self) -> Text {
@@ -74,6 +76,8 @@ pub RecipeError is Shown {
         "{ingredient} has more {nutrient} than dry matter, so its analysis can't be as weighed"
       :water_is_not_plain(ingredient) =>
         "{ingredient} is 100% moisture, so it can't have energy or nutrients, or count as anything"
+      :spelled_two_ways(one, other) =>
+        "ingredients count as \"{one}\" and as \"{other}\", so spell them one way"
     }
   }
 }
@@ -94,6 +98,7 @@ pub fn Batch.new(take recipe: Recipe) -> Batch {
   sum = total_kg(recipe.ingredients)
   if sum != recipe.batch_kg { fail RecipeError.weights_differ(sum, recipe.batch_kg) }
   for ingredient in recipe.ingredients { check_analysis(ingredient, recipe.units) }
+  check_spelling(recipe.ingredients)
   Batch { recipe }
 }
 
@@ -119,6 +124,16 @@ fn check_analysis(ingredient: Ingredient, units: Map<Name, Unit>) {
     if amount is some(known) and outweighs_dry_matter(known, unit, ingredient.moisture) {
       fail RecipeError.more_than_dry_matter(ingredient.name, nutrient)
     }
+  }
+}
+
+// A second spelling would split an ingredient's weight in two, and let a lighter one be named
+// first.
+fn check_spelling(ingredients: [Ingredient]) {
+  claim succeeds == spells_each_thing_one_way(ingredients)
+
+  if find_two_spellings(ingredients.filter_map(each => each.counts_as)) is some((one, other)) {
+    fail RecipeError.spelled_two_ways(one, other)
   }
 }
 

@@ -1,10 +1,22 @@
 // Which recipes are accepted, in exact arithmetic. The claims on the code refer to these
-// definitions, which deliberately share no helper with it.
+// definitions, which deliberately share no helper with it but `reading`.
 import ./recipe { Amount, Ingredient, Name, Recipe, Unit }
+import ./spelling { reading }
 
 pub spec fn is_acceptable(recipe: Recipe) -> Bool {
   recipe.ingredients.sum(each => each.kg.units) == recipe.batch_kg.units
     and every each in recipe.ingredients { has_possible_analysis(each, recipe.units) }
+    and spells_each_thing_one_way(recipe.ingredients)
+}
+
+pub spec fn spells_each_thing_one_way(ingredients: [Ingredient]) -> Bool {
+  every one in ingredients {
+    every other in ingredients {
+      if one.counts_as is some(a) and other.counts_as is some(b) and reading(a) == reading(b) {
+        a == b
+      }
+    }
+  }
 }
 
 pub spec fn has_possible_analysis(ingredient: Ingredient, units: Map<Name, Unit>) -> Bool {

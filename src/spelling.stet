@@ -13,3 +13,28 @@ pub fn reading(name: Str) -> Text {
 
   unicode.name_key(visible)
 }
+
+pub spec fn has_one_spelling_each(names: [Text]) -> Bool {
+  every one in names {
+    every other in names {
+      if reading(one) == reading(other) { one == other }
+    }
+  }
+}
+
+// Returns the first two spellings that are found of one name.
+pub fn find_two_spellings(names: [Text]) -> (Text, Text)? {
+  claim never panics
+  claim (result is none) == has_one_spelling_each(names)
+
+  var spellings = Map<Text, Text>()
+  for at, name in names {
+    invariant every done in names[..at] { spellings.get(reading(done)) == done }
+    invariant every key, first in spellings { names[..at].has(first) and reading(first) == key }
+
+    first = spellings.get_or_insert(reading(name), name)
+    if first != name { return (first, name) }
+  }
+
+  none
+}

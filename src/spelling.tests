@@ -15,3 +15,6 @@ test "a letter, an accent or a digit does" {
   (one, other) = each(("dog", "dogs"), ("pâté", "pate"), ("stage 1", "stage 2"), ("犬", "猫"))
   expect reading(one) != reading(other)
 }
+
+expect find_two_spellings(["dog", "cat", "dog"]) is none
+expect find_two_spellings(["dog", "cat", "Cat", "Dog"]) == ("cat", "Cat")
