@@ -147,6 +147,24 @@ test "a name's order can't leave out an ingredient that's spelled another way" w
   })
 }
 
+test "one life stage can't pass for all of them" with scenarios {
+  // The sample meets this profile, but not the one for large-breed puppies.
+  with_tool(() => {
+    write_file("m", market_json.replace(`"adult"`, `"all life stages"`))
+    expect run_command(each(`label r m --stage "all life stages"`, "report r m"))
+      == refusal(`m: "profiles[0].life_stage": can't stand for all stages, so list each one`)
+  })
+}
+
+test "a name can't be blocked by one rule and permitted by another" with scenarios {
+  // The sample is 1.4% salmon, and a dinner needs 25%.
+  with_tool(() => {
+    write_file("m", market_json.replace("* flavour", "* dinner"))
+    expect run_command(each("label r m --named salmon --style flavour", "report r m"))
+      == refusal(`m: "naming_rules": gives two styles the same wording`)
+  })
+}
+
 test "a nutrient with a blank name is refused" with scenarios {
   with_tool(() => {
     write_file("r", recipe_json.replace(`"DHA": "g"`, `"DHA": "g", " ": "g"`))
