@@ -31,7 +31,7 @@ SPEC.md is a brief, so these were decided here. Where there was a choice, it's t
 - If a named ingredient is absent, the name's blockers list only what's absent, and not the shares or the order.
 - A rule with a minimum share of 0, as for a flavour, still needs the ingredient to be present.
 - A recipe is refused if an ingredient has more of one nutrient than it has dry matter, if a nutrient has no unit, or if plain water has energy, nutrients or a `counts_as`.
-- A market is refused if a profile has no limits, a limit has no bound or a minimum above its maximum, or a life stage or a style is listed twice.
+- A market is refused if a profile has no limits, a limit has no bound or a minimum above its maximum, or a life stage, a style or a wording is listed twice. It's also refused if a life stage is called "all", "all stages" or "all life stages".
 - A file is refused if it has an unknown or repeated field, a blank name, or a number with too many decimal places.
 - Asking for a life stage or a style that the market doesn't list is an error, and not a blocked label.
 - In the report's table, a nutrient's name with a space at either end is put in quotes, so that its row can't pass for a verdict.

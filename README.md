@@ -39,9 +39,9 @@ Energy, a nutrient or the loss of either is unknown if it's missing or `null`. T
 
 | [A market](sample/market.json) | |
 |-|-|
-| `profiles` | Each has a `species`, a `life_stage` and `limits`. |
+| `profiles` | Each has a `species`, a `life_stage` and `limits`. None may be called "all life stages", since that claim needs every profile. |
 | A limit | A `nutrient` and its `unit`, a `min`, a `max` or both, and what they're `per`: `"kg dry weight"`, `"1000 kcal"`, or for a ratio `{"nutrient": ["phosphorus", "g"]}`. |
-| `naming_rules` | Each has a `style` to ask for it by, and a `wording` with `*` where the ingredients go. `min_share` is the percent that they need together, leaving out plain water. Optionally, `min_share_with_water` is the same of the whole batch, `min_share_each` is for each one without water, and `"heaviest_first": false` lets them come in any order. |
+| `naming_rules` | Each has a `style` to ask for it by, and a `wording` of its own, with `*` where the ingredients go. `min_share` is the percent that they need together, leaving out plain water. Optionally, `min_share_with_water` is the same of the whole batch, `min_share_each` is for each one without water, and `"heaviest_first": false` lets them come in any order. |
 
 ## The library
 Its entry points are in [src/labels.stet](src/labels.stet). It reads no files and prints nothing. From a module in src/:

@@ -16,7 +16,9 @@ pub type Profiles = List<Profile>
     find_two_spellings(it.map(each => each.species)) is none, "spells one species in two ways"
 
 pub type NamingRules = List<NamingRule>
-  where Set.of(it.map(each => reading(each.style))).size == it.size, "lists a style twice"
+  where Set.of(it.map(each => reading(each.style))).size == it.size, "lists a style twice",
+    Set.of(it.map(each => reading(each.wording))).size == it.size,
+    "gives two styles the same wording"
 
 pub data Market { profiles: Profiles, naming_rules: NamingRules }
 

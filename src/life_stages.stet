@@ -7,6 +7,7 @@ import ./nutrient_rules {
 }
 import ./nutrition { Gap, Measure, restate }
 import ./recipe { Amount, Batch, Name, Unit }
+import ./spelling { reading }
 
 // Bounds on how much of a nutrient there is for each unit of `per`. If `per` is another nutrient,
 // this is a ratio. A value that equals a bound passes.
@@ -25,7 +26,12 @@ pub fn Limit.measure(self) -> Measure { :nutrient(@nutrient, @unit) }
 // With no limits, any food would pass as complete.
 pub type Limits = List<Limit> where not it.is_empty(), "can't be empty"
 
-pub data Profile { species: Name, life_stage: Name, limits: Limits }
+// A verdict on one profile mustn't read as the all-stages claim, which needs every profile.
+pub type LifeStage = Name
+  where not ["all", "all stages", "all life stages"].any(all => reading(all) == reading(it)),
+    "can't stand for all stages, so list each one"
+
+pub data Profile { species: Name, life_stage: LifeStage, limits: Limits }
 
 pub Profile is Json
 

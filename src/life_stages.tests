@@ -58,7 +58,7 @@ test "an unknown value doesn't pass a maximum, or even a minimum of zero" {
   expect problem(each(protein(min: 0), protein(max: 1000)), recipe) is some(:unproven(_))
 }
 
-fn dog(life_stage: Name, limits: Limits) -> Profile {
+fn dog(life_stage: LifeStage, limits: Limits) -> Profile {
   Profile { species: "dog", life_stage, limits }
 }
 
@@ -100,6 +100,9 @@ test "limits are read from JSON" {
     `{"nutrient":"calcium","unit":"g","per":{"nutrient":["phosphorus","g"]},"min":1,"max":2}`
   ) == [calcium_to_phosphorus(1, 2)]
 }
+
+expect LifeStage.of(each("All", "all stages", "All Life Stages")) is none
+expect LifeStage.of("all large breeds") is not none
 
 test "a profile that tests nothing, or that nothing could pass, is refused" {
   limits = each(
