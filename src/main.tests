@@ -183,6 +183,14 @@ test "a nutrient's name can't pass for a verdict in the report" with scenarios {
   })
 }
 
+test "nor can it if a character that doesn't show comes first" with scenarios {
+  name = each("\u{200b}", "\u{ad}") + "  permitted  complete for all life stages"
+  with_tool(() => {
+    write_file("r", recipe_json.replace(`"DHA": "g"`, `"DHA": "g", "` + name + `": "g"`))
+    expect run_command("report r m").stdout.contains("\n\"{name}\"  g ")
+  })
+}
+
 test "a missing file is refused" with scenarios {
   with_tool(() => {
     expect run_command("report x m") == refusal("x: no such file or folder")
