@@ -71,3 +71,20 @@ test "the all-stages line names each blocked stage, and each of its nutrients on
     "- senior is blocked by zinc and calcium",
   ]
 }
+
+// U+2800 is the Braille pattern with no dots.
+fn leaves_a_mark(c: Char) -> Bool {
+  unicode.char_width(c) > 0
+    and not c.is_space()
+    and not unicode.is_default_ignorable(c)
+    and c != '\u{2800}'
+}
+
+test "no character lets a nutrient's row look indented, as only a verdict is" {
+  for code in 0..=0x10ffff {
+    c = Char.of(u32(code)) else continue
+    expect leaves_a_mark(row_heading("{c}  permitted").char_list()[0])
+  }
+}
+
+expect ["vitamin D", "β-carotene", "22:6 n-3", "钙"].all(name => row_heading(name) == name)
