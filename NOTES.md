@@ -34,5 +34,5 @@ SPEC.md is a brief, so these were decided here. Where there was a choice, it's t
 - A market is refused if a profile has no limits, a limit has no bound or a minimum above its maximum, or a life stage, a style or a wording is listed twice. It's also refused if a life stage is called "all", "all stages" or "all life stages".
 - A file is refused if it has an unknown or repeated field, a blank name, or a number with too many decimal places.
 - Asking for a life stage or a style that the market doesn't list is an error, and not a blocked label.
-- In the report's table, a nutrient's name with a space at either end is put in quotes, so that its row can't pass for a verdict.
+- In the report's table, a nutrient's name is put in quotes if it ends with a space or doesn't start with a visible letter or digit, so that its row can't pass for a verdict.
 - Figures are printed to three decimal places, or six below 1. A blocker's is rounded away from the bound that it misses.

@@ -52,10 +52,20 @@ fn nutrient_table(batch: Batch) -> Text {
   unicode.format_table(rows, [:left, :left, :right, :right])
 }
 
-// Only verdicts and their reasons are indented, so a name mustn't indent its row.
+// Only verdicts and their reasons are indented, so a name mustn't indent its row. Many
+// characters look like a space or like nothing, so only a letter or a digit may start one.
 fn row_heading(name: Str) -> Text {
   shown = printf.replace_control_chars(name)
-  if unicode.trim(shown) == shown { shown } else { "\"{shown}\"" }
+  is_plain = unicode.trim(shown) == shown
+    and shown.char_list().first() is some(first)
+    and is_visible_letter_or_digit(first)
+  if is_plain { shown } else { "\"{shown}\"" }
+}
+
+fn is_visible_letter_or_digit(c: Char) -> Bool {
+  (unicode.is_letter(c) or unicode.is_digit(c))
+    and unicode.char_width(c) > 0
+    and not unicode.is_default_ignorable(c)
 }
 
 fn cell(batch: Batch, measure: Measure, per: Measure) -> Text {
