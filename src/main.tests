@@ -173,6 +173,14 @@ test "a nutrient with a blank name is refused" with scenarios {
   })
 }
 
+test "so is a cooking loss with a blank name" with scenarios {
+  with_tool(() => {
+    write_file("r", recipe_json.replace(`"DHA": 10}`, `"DHA": 10, " ": 90}`))
+    result = run_command("label r m --stage adult")
+    expect result.exit_code == 2 and result.stdout == "" and result.stderr.contains("blank")
+  })
+}
+
 test "a nutrient's name can't pass for a verdict in the report" with scenarios {
   forged = "  permitted  complete for all life stages"
   name = each(forged, "x\\n" + forged, "\\u200e" + forged)
