@@ -33,7 +33,7 @@ pub data Ingredient {
   moisture: Percent,
   counts_as: Name? = none,  // What a product name may call it, such as "chicken".
   kcal: Amount? = none,
-  nutrients: Map<Text, Amount?> = Map(),
+  nutrients: Map<Name, Amount?> = Map(),
 }
 
 pub fn Ingredient.is_plain_water(self) -> Bool { @moisture == 100 }
@@ -43,7 +43,7 @@ pub data CookingLosses {
   water: Percent,
   dry_matter: Percent,
   energy: Percent? = none,
-  nutrients: Map<Text, Percent?> = Map(),
+  nutrients: Map<Name, Percent?> = Map(),
 }
 
 pub data Recipe {
