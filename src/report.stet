@@ -79,8 +79,14 @@ spec fn announces(text: Str, is_permitted: Bool) -> Bool {
   text.starts_with(if is_permitted { "  permitted  " } else { "  blocked    " })
 }
 
+// A line for a reason follows the verdict's own.
+spec fn gives_a_reason(text: Str) -> Bool {
+  text.bytes.cut('\n').1 is some(below) and below.starts_with("             - ")
+}
+
 fn stage_text(verdict: StageVerdict) -> Text {
   claim announces(result, verdict.is_permitted())
+  claim verdict.is_permitted() or gives_a_reason(result)
 
   reasons = verdict.blockers.map(nutrient_reason)
   verdict_text(verdict.is_permitted(), "complete for {verdict.life_stage}", reasons)
@@ -88,6 +94,7 @@ fn stage_text(verdict: StageVerdict) -> Text {
 
 fn all_stages_text(verdicts: StageVerdicts) -> Text {
   claim announces(result, verdicts.permits_all_stages())
+  claim verdicts.permits_all_stages() or gives_a_reason(result)
 
   reasons = verdicts.stages.filter(each => not each.is_permitted()).map(blocking_stage_reason)
   verdict_text(verdicts.permits_all_stages(), "complete for all life stages", reasons)
@@ -95,6 +102,7 @@ fn all_stages_text(verdicts: StageVerdicts) -> Text {
 
 fn name_text(verdict: NameVerdict) -> Text {
   claim announces(result, verdict.is_permitted())
+  claim verdict.is_permitted() or gives_a_reason(result)
 
   reasons = verdict.blockers.map(name_reason)
   verdict_text(verdict.is_permitted(), "\"{verdict.product_name}\"", reasons)
@@ -105,9 +113,15 @@ fn verdict_text(is_permitted: Bool, subject: Str, reasons: [Text]) -> Text {
   proved require is_permitted == reasons.is_empty()
 
   claim announces(result, is_permitted)
+  claim is_permitted or gives_a_reason(result)
 
   word = if is_permitted { "  permitted  " } else { "  blocked    " }
-  word + line(subject) + reasons.map(reason => line("             - {reason}")).join("")
+  heading = word + line(subject)
+  below = reasons.map(reason => "             - " + line(reason)).join("")
+  prove not heading.bytes[..heading.size - 1].has('\n')
+  prove is_permitted or below.starts_with("             - ")
+  proof cut_join(heading.bytes[..heading.size - 1], '\n', below.bytes)
+  heading + below
 }
 
 // Names come from the input files, and one with a line break in it mustn't forge a verdict.
