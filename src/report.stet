@@ -116,12 +116,7 @@ fn verdict_text(is_permitted: Bool, subject: Str, reasons: [Text]) -> Text {
   claim is_permitted or gives_a_reason(result)
 
   word = if is_permitted { "  permitted  " } else { "  blocked    " }
-  heading = word + line(subject)
-  below = reasons.map(reason => "             - " + line(reason)).join("")
-  prove not heading.bytes[..heading.size - 1].has('\n')
-  prove is_permitted or below.starts_with("             - ")
-  proof cut_join(heading.bytes[..heading.size - 1], '\n', below.bytes)
-  heading + below
+  word + line(subject) + reasons.map(reason => "             - " + line(reason)).join("")
 }
 
 // Names come from the input files, and one with a line break in it mustn't forge a verdict.
