@@ -1,14 +1,18 @@
 # Notes
 
 ## Open questions about the spec
-SPEC.md is a brief, so these were decided here. Where there was a choice, it's the one that permits fewer claims.
+SPEC.md is a brief, so these were decided here. In 1 to 5, the choice is the one that permits fewer claims. In 6 to 9, wrong input can get a label permitted.
 
 1. **May a minimum pass on the known ingredients alone, when another ingredient's value is unknown?** No. One unknown value blocks every limit that needs it. A true zero has to be written as 0.
 2. **Is a cooking loss that isn't listed zero?** No, it's unknown, and so is that nutrient. An uncooked food lists its losses as 0.
 3. **If a profile limits a nutrient both by dry weight and by energy, is either enough?** No, every listed limit has to pass. A market that accepts either needs two market files.
 4. **Which life stages are "listed"?** All that the market's table has for the recipe's species. If it has none, the check is refused, so that "all stages" can't pass with nothing tested.
 5. **Are the batch weight and the shares taken before or after cooking?** Before, at mixing.
-6. **What is plain water?** An ingredient with 100% moisture. A broth or a soaked grain is an ordinary ingredient, and all of its weight counts toward its share.
+6. **What is plain water?** An ingredient with 100% moisture. A broth or a soaked grain is an ordinary ingredient, and all of its weight counts toward its share. So the sample's water, entered at 99.9999% moisture and counting as beef, earns "beef dinner". The alternative is a moisture limit for what a name may count.
+7. **Should a recipe's figures be checked against each other?** They're taken as given, apart from each nutrient having to fit in its ingredient's dry matter. A dry matter loss of 80% gives the sample 1,628 g of protein per kg dry weight, which counts toward a minimum. A food that's cooked away to nothing can still pass limits by energy, and energy given per 100 g inflates every figure by energy. The alternative is to refuse impossible or unlikely figures, which needs ranges from the owner.
+8. **Should names be checked against a list?** No, there's none. A profile for `dogs` is another species', so all stages for `dog` skips it. A `counts_as` is believed, even "salmon and chicken" on chicken alone. A label with only a name isn't checked against the market's species. The alternative is for the market to list its species and the things that may be named.
+9. **Is a `null` bound unknown, as a `null` nutrient is?** No, `"max": null` means that there's no maximum. The alternative is to refuse it.
+10. **Do other projects need to import the library?** It's taken that they don't. Modules in src/ can call it, but `stet add` refuses the folder. Making it a package would move the library and the command.
 
 ## Rules that must always hold
 1. A food is called complete for a life stage exactly when, after cooking, it meets every minimum, maximum and ratio of that stage. Rounding never decides.
@@ -19,13 +23,14 @@ SPEC.md is a brief, so these were decided here. Where there was a choice, it's t
 6. A food is never named after an ingredient that it lacks, or has less of than the naming rule asks.
 7. Every claim that's blocked says which nutrient or ingredient blocks it, and what it says is true.
 8. Every claim that the command is given is checked, or the call is refused.
+9. A name's case or spacing never hides a life stage or an ingredient from a verdict.
 
 ## Other rules
 - A value that equals a minimum or a maximum passes. Named ingredients of equal weight may come in either order.
 - Masses convert between g, mg and mcg. IU never converts to or from a mass, so such a limit is blocked.
 - A limit per something that the food has none of is blocked, even if it's only a minimum.
 - Energy comes from the analyses, and is never estimated from protein and fat.
-- Cooking losses are taken as given. The loss of dry matter isn't checked against those of the nutrients.
+- Plain water holds nothing, even where its analysis says `null`.
 - Names of nutrients, species, stages, styles and ingredients match exactly, including their case. So a file is refused if it spells one species, one species' life stage, one style or one `counts_as` in two ways that differ only in case, spacing, invisible characters or how an accent is encoded.
 - An ingredient counts as at most one thing, and ingredients that count as the same thing add up. A name can't list one twice.
 - If a named ingredient is absent, the name's blockers list only what's absent, and not the shares or the order.

@@ -66,7 +66,7 @@ pub fn is_chicken_dinner_for_puppies(recipe_json: Str, market_json: Str) -> Bool
 `labels.assess` gives the report's verdicts, each with its `blockers` as data. `nutrition.restate` gives one nutrient as an exact fraction.
 
 ## What's proved
-These hold for every input, in exact arithmetic. `Batch.new`, `assess` and `check_label` are also proved never to panic, short of running out of memory.
+These hold for every input, in exact arithmetic. They take the files' figures and names as true, and [NOTES.md](NOTES.md) says what a wrong one can get permitted. `Batch.new`, `assess` and `check_label` are also proved never to panic, short of running out of memory.
 
 **Recipes** ([src/recipe_rules.stet](src/recipe_rules.stet))
 - A recipe is accepted exactly when its weights sum to the batch weight, each nutrient has a unit and fits in its ingredient's dry matter, its plain water holds nothing, and each `counts_as` is spelled one way. Nothing else can be assessed.
@@ -75,7 +75,7 @@ These hold for every input, in exact arithmetic. `Batch.new`, `assess` and `chec
 - A life stage is permitted exactly when the cooked food meets all of its minimums, maximums and ratios, with no rounding.
 - Its blockers are exactly the limits that it misses, and each one's reason is true: the figure and the bound, or why there's no figure. A list of ingredients with an unknown value has all of them, and no others.
 - An all-stages claim passes exactly when the species has life stages listed, and every one passes.
-- A life stage is never permitted if a value or a cooking loss that one of its limits needs is unknown.
+- A life stage is never permitted if a value or a cooking loss that one of its limits needs is unknown. Plain water's values are always taken as 0.
 
 **Names** ([src/name_rules.stet](src/name_rules.stet))
 - A name is permitted exactly when its ingredients are present, have the rule's shares, and are in order if the rule asks.
@@ -103,6 +103,7 @@ These hold for every input, in exact arithmetic. `Batch.new`, `assess` and `chec
 - Reading the JSON and the options. That includes refusing a second `--stage` or `--style`, and that the files which were named are the ones that are checked.
 - The rest of the printed text: that each verdict is printed, in order and beside its own subject, the product's name, the wording and rounding of the reasons, the table of nutrients, and the cooked weight and moisture.
 - Which spellings count as one name: those that differ only in case, spacing, invisible characters or how an accent is encoded.
+- That a market's life stages and wordings can't give a report two verdicts on the same words, and that a nutrient's name can't pass for a verdict.
 - The other exit codes, and the reason that's given for refusing a recipe.
 
 The verdicts, both as data and as printed, are also compared with a plain model on generated recipes, and the printed ones with Python's fractions on a recipe of 1,000 ingredients. That report takes 0.2 s, and one of 10,000 ingredients takes 5 s.
