@@ -13,6 +13,12 @@ fn refusal(message: Str) -> CommandResult {
   CommandResult { exit_code: 2, stderr: "petlabel: {message}\n" }
 }
 
+// `report` refuses the files, and so does `label` with these options.
+fn expect_refusal(options: Str, message: Str) {
+  expect run_command("report r m") == refusal(message)
+  expect run_command("label r m {options}") == refusal(message)
+}
+
 test "the sample's report" with scenarios {
   with_tool(() => {
     expect run_command("report r m") == CommandResult { stdout: sample_report }
@@ -144,6 +150,73 @@ test "a name's order can't leave out an ingredient that's spelled another way" w
     write_file("r", recipe_json.replace(`"chicken", "kcal": 1700`, `"Chicken", "kcal": 1700`))
     expect run_command("label r m --named rice --named chicken --style dinner")
       == refusal(`r: ingredients count as "Chicken" and as "chicken", so spell them one way`)
+  })
+}
+
+// 1 kg with no moisture, of which half is protein. It has no kcal, and cooking removes nothing.
+const meal_json = `
+  {
+    "species": "dog", "batch_kg": 1, "units": {"protein": "g"},
+    "ingredients": [{"name": "meal", "kg": 1, "moisture": 0, "nutrients": {"protein": 500}}],
+    "cooking_losses": {"water": 0, "dry_matter": 0, "energy": 0, "nutrients": {"protein": 0}}
+  }
+  `
+
+fn adult_market(limit: Str) -> Text {
+  `{"profiles": [{"species": "dog", "life_stage": "adult", "limits": [`
+    + limit
+    + `]}], "naming_rules": []}`
+}
+
+const too_much_protein =
+  "r: the cooked food has more protein than dry matter, so check the cooking losses"
+
+test "the dry matter that's kept can't be given as its loss, to pass a minimum" with scenarios {
+  limit = `{"nutrient": "protein", "unit": "g", "per": "kg dry weight", "min": 400}`
+  with_tool(() => {
+    write_file("m", adult_market(limit))
+    expect run_command("label r m --stage adult").exit_code == 1
+
+    write_file("r", recipe_json.replace(`"dry_matter": 1`, `"dry_matter": 99`))
+    expect_refusal("--stage adult", too_much_protein)
+  })
+}
+
+test "a known nutrient may be all of the cooked dry matter, but no more" with scenarios {
+  (meal, per_kg) = each(
+    (Text(meal_json), "1000"),
+    (meal_json.replace(`"g"`, `"mg"`).replace("500", "500000"), "1000000"),
+  )
+
+  with_tool(() => {
+    write_file("r", meal.replace(`"dry_matter": 0`, `"dry_matter": 50`))
+    result = run_command("report r m")
+    expect result.exit_code == 0 and result.stdout.lines()[2].words().get(2) == per_kg
+
+    shrunk = meal.replace(`"dry_matter": 0`, `"dry_matter": 50.0001`)
+    write_file("r", shrunk)
+    expect_refusal("--stage adult", too_much_protein)
+
+    write_file("r", shrunk.replace(`{"protein": 0}`, "\{}"))
+    expect run_command("report r m").exit_code == 0
+  })
+}
+
+const water_json = `
+  {
+    "species": "dog", "batch_kg": 10, "units": {},
+    "ingredients": [{"name": "water", "kg": 10, "moisture": 100}],
+    "cooking_losses": {"water": 0, "dry_matter": 0}
+  }
+  `
+
+test "a food with no dry matter can't pass a limit by energy" with scenarios {
+  limit = `{"nutrient": "thiamine", "unit": "mg", "per": "1000 kcal", "min": 0.56}`
+  recipe = each(recipe_json.replace(`"dry_matter": 1`, `"dry_matter": 100`), Text(water_json))
+  with_tool(() => {
+    write_file("m", adult_market(limit))
+    write_file("r", recipe)
+    expect_refusal("--stage adult", "r: the cooked food has no dry matter")
   })
 }
 
