@@ -3,8 +3,8 @@
 import ./labels { Label, Market, assess, check_label }
 import ./life_stages { Limit, Profile, check_stage }
 import ./naming { Named, NamingRule, check_name }
-import ./nutrient_rules { is_complete, meets }
-import ./nutrition { Measure }
+import ./nutrient_rules { content, is_complete, meets }
+import ./nutrition { Measure, restate }
 import ./recipe { Batch, Name, Recipe }
 import ./spelling { reading }
 
@@ -49,4 +49,13 @@ pub proof fn a_name_skips_no_ingredient(batch: Batch, rule: NamingRule, named: N
   require any name in named { reading(name) == reading(other) and name != other }
 
   claim if check_name(batch, rule, named) returns verdict { not verdict.is_permitted() }
+}
+
+// Verdicts are only given on a Batch. Each has dry matter, and a kilogram of that never holds more
+// than 1,000 g of anything.
+pub proof fn only_a_food_that_can_exist_is_judged(batch: Batch, nutrient: Name) {
+  claim content(batch.recipe, :dry_weight) > 0
+  claim if restate(batch, :nutrient(nutrient, :g), :dry_weight) returns grams {
+    grams.numerator.value() <= 1_000 * grams.denominator.value()
+  }
 }
