@@ -9,7 +9,7 @@ SPEC.md is a brief, so these were decided here. In 1 to 5, the choice is the one
 4. **Which life stages are "listed"?** All that the market's table has for the recipe's species. If it has none, the check is refused, so that "all stages" can't pass with nothing tested.
 5. **Are the batch weight and the shares taken before or after cooking?** Before, at mixing.
 6. **What is plain water?** An ingredient with 100% moisture. A broth or a soaked grain is an ordinary ingredient, and all of its weight counts toward its share. So the sample's water, entered at 99.9999% moisture and counting as beef, earns "beef dinner". The alternative is a moisture limit for what a name may count.
-7. **Should a recipe's figures be checked against each other?** They're taken as given, apart from each nutrient having to fit in its ingredient's dry matter. A dry matter loss of 80% gives the sample 1,628 g of protein per kg dry weight, which counts toward a minimum. A food that's cooked away to nothing can still pass limits by energy, and energy given per 100 g inflates every figure by energy. The alternative is to refuse impossible or unlikely figures, which needs ranges from the owner.
+7. **Should a recipe's energy be checked?** It's taken as given, so energy per 100 g inflates every figure by energy.
 8. **Should names be checked against a list?** No, there's none. A profile for `dogs` is another species', so all stages for `dog` skips it. A `counts_as` is believed, even "salmon and chicken" on chicken alone. A label with only a name isn't checked against the market's species. The alternative is for the market to list its species and the things that may be named.
 9. **Is a `null` bound unknown, as a `null` nutrient is?** No, `"max": null` means that there's no maximum. The alternative is to refuse it.
 10. **Do other projects need to import the library?** It's taken that they don't. Modules in src/ can call it, but `stet add` refuses the folder. Making it a package would move the library and the command.
@@ -24,6 +24,7 @@ SPEC.md is a brief, so these were decided here. In 1 to 5, the choice is the one
 7. Every claim that's blocked says which nutrient or ingredient blocks it, and what it says is true.
 8. Every claim that the command is given is checked, or the call is refused.
 9. A name's case or spacing never hides a life stage or an ingredient from a verdict.
+10. No verdict is given on a cooked food that has no dry matter, or more of a nutrient than dry matter. Rounding never decides.
 
 ## Other rules
 - A value that equals a minimum or a maximum passes. Named ingredients of equal weight may come in either order.

@@ -43,6 +43,10 @@ Energy, a nutrient or the loss of either is unknown if it's missing or `null`. T
 | A limit | A `nutrient` and its `unit`, a `min`, a `max` or both, and what they're `per`: `"kg dry weight"`, `"1000 kcal"`, or for a ratio `{"nutrient": ["phosphorus", "g"]}`. |
 | `naming_rules` | Each has a `style` to ask for it by, and a `wording` of its own, with `*` where the ingredients go. `min_share` is the percent that they need together, leaving out plain water. Optionally, `min_share_with_water` is the same of the whole batch, `min_share_each` is for each one without water, and `"heaviest_first": false` lets them come in any order. |
 
+## Slips that are refused
+Each of these gets exit code 2, a reason and no verdicts, and the library refuses it too. A value that's exactly on a limit is accepted.
+- **A food that can't exist.** After cooking it has no dry matter, as with plain water alone, or a nutrient weighs more than the dry matter, whether or not a profile limits it. Each nutrient is taken alone. Those that are unknown or in IU aren't checked.
+
 ## The library
 Its entry points are in [src/labels.stet](src/labels.stet). It reads no files and prints nothing. From a module in src/:
 
@@ -69,7 +73,7 @@ pub fn is_chicken_dinner_for_puppies(recipe_json: Str, market_json: Str) -> Bool
 These hold for every input, in exact arithmetic. They take the files' figures and names as true, and [NOTES.md](NOTES.md) says what a wrong one can get permitted. `Batch.new`, `assess` and `check_label` are also proved never to panic, short of running out of memory.
 
 **Recipes** ([src/recipe_rules.stet](src/recipe_rules.stet))
-- A recipe is accepted exactly when its weights sum to the batch weight, each nutrient has a unit and fits in its ingredient's dry matter, its plain water holds nothing, and each `counts_as` is spelled one way. Nothing else can be assessed.
+- A recipe is accepted exactly when its weights sum to the batch weight, each nutrient has a unit and fits in its ingredient's dry matter, its plain water holds nothing, each `counts_as` is spelled one way, and the cooked food has dry matter that no known nutrient outweighs. Nothing else can be assessed.
 
 **Life stages** ([src/nutrient_rules.stet](src/nutrient_rules.stet))
 - A life stage is permitted exactly when the cooked food meets all of its minimums, maximums and ratios, with no rounding.

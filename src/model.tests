@@ -5,7 +5,7 @@ import ./labels { Label, Market, NameClaim, assess, check_label }
 import ./life_stages { Limit, Profile }
 import ./naming { Named, NamingRule }
 import ./nutrition { Measure }
-import ./recipe { CookingLosses, Ingredient, Number, Percentage, Recipe }
+import ./recipe { Batch, CookingLosses, Ingredient, Number, Percentage, Recipe }
 import ./report { assessment_text, label_text }
 
 type Small = Int where 0 <= it <= 4
@@ -14,11 +14,18 @@ type Quarters = Int where 0 <= it <= 4
 type SomeQuarters = Int where 1 <= it <= 4
 type Meat = beef | lamb | duck
 
-// Calcium and zinc are in g/kg, and energy is in 1000 kcal/kg.
-data Part { kg: Weight, dry: SomeQuarters, meat: Meat?, calcium: Small, zinc: Small, energy: Small }
+data Part {
+  kg: Weight,
+  dry: SomeQuarters,
+  meat: Meat?,
+  protein: Quarters,  // Of its dry matter.
+  calcium: Small,     // In g/kg, as is zinc.
+  zinc: Small,
+  energy: Small,  // In 1000 kcal/kg.
+}
 
 // The quarters of each that cooking leaves.
-data Kept { dry: Quarters, calcium: Quarters, zinc: Quarters, energy: Quarters }
+data Kept { dry: Quarters, protein: Quarters, calcium: Quarters, zinc: Quarters, energy: Quarters }
 
 type Unknown = zinc_value | zinc_loss | energy_value
 data Food { first: Part, rest: List<Part>, water_kg: Small, kept: Kept, unknown: Unknown? }
@@ -34,7 +41,11 @@ fn Part.ingredient(self) -> Ingredient {
     moisture: percent(4 - @dry),
     counts_as: if @meat is some(meat) { meat.name } else { none },
     kcal: Number(1000 * @energy),
-    nutrients: Map.of_pairs([("calcium", Number(@calcium)), ("zinc", Number(1000 * @zinc))]),
+    nutrients: Map.of_pairs([
+      ("protein", Number(62_500 * @dry * @protein)),
+      ("calcium", Number(@calcium)),
+      ("zinc", Number(1000 * @zinc)),
+    ]),
   }
 }
 
@@ -45,6 +56,7 @@ fn Food.recipe(self) -> Recipe {
     dry_matter: percent(4 - @kept.dry),
     energy: percent(4 - @kept.energy),
     nutrients: Map.of_pairs([
+      ("protein", percent(4 - @kept.protein)),
       ("calcium", percent(4 - @kept.calcium)),
       ("zinc", percent(4 - @kept.zinc)),
     ]),
@@ -64,7 +76,7 @@ fn Food.recipe(self) -> Recipe {
   Recipe {
     species: "dog",
     batch_kg: Number(@parts().sum(part => part.kg) + @water_kg),
-    units: Map.of_pairs([("calcium", :g), ("zinc", :mg)]),
+    units: Map.of_pairs([("protein", :mg), ("calcium", :g), ("zinc", :mg)]),
     ingredients,
     cooking_losses: losses,
   }
@@ -81,6 +93,31 @@ fn Food.holds(self, thing: Thing) -> Int? {
     (:energy, _) => @parts().sum(part => part.kg * part.energy * @kept.energy * 4)
     (:dry, _) => @parts().sum(part => part.kg * part.dry * @kept.dry)
   }
+}
+
+fn Food.dry_matter(self) -> Int { @holds(:dry) else panic("it's always known") }
+
+// No other nutrient is heavy enough to outweigh the dry matter.
+fn Food.has_too_much_protein(self) -> Bool {
+  @parts().sum(part => part.kg * part.dry * part.protein * @kept.protein) > 4 * @dry_matter()
+}
+
+fn Food.is_refused(self) -> Bool { @dry_matter() == 0 or @has_too_much_protein() }
+
+test "the recipes that are refused match the model" (food: Food) {
+  if food.is_refused() {
+    expect Batch(food.recipe()) fails _
+  } else {
+    expect Batch(food.recipe()) succeeds
+  }
+}
+
+// Changes just what a food would be refused for, so that every drawn one gets verdicts.
+fn Food.mended(self) -> Food {
+  var food = self
+  if food.dry_matter() == 0 { food.kept.dry = 4 }
+  if food.has_too_much_protein() { food.kept.protein = 0 }
+  food
 }
 
 table measure(thing: Thing) -> Measure {
@@ -112,10 +149,11 @@ fn Food.meets(self, bound: Bound) -> Bool {
 }
 
 test "life stages and their blockers match the model" (
-  food: Food,
+  drawn: Food,
   first: Bound,
   rest: List<Bound>,
 ) {
+  food = drawn.mended()
   stages: List<List<Bound>> = [[first], [first] + rest]
   profiles = [0, 1].map(at => Profile {
     species: "dog",
@@ -156,7 +194,8 @@ fn Shares.rule(self) -> NamingRule {
   }
 }
 
-test "names match the model" (food: Food, shares: Shares) {
+test "names match the model" (drawn: Food, shares: Shares) {
+  food = drawn.mended()
   market = Market { profiles: [], naming_rules: [shares.rule()] }
   choices: List<List<Meat>> = [[:beef], [:beef, :lamb], [:lamb, :beef], [:duck, :beef, :lamb]]
   for meats in choices {
@@ -184,11 +223,12 @@ fn printed_verdicts(text: Str) -> List<Text> {
 }
 
 test "the printed verdicts match the model" (
-  food: Food,
+  drawn: Food,
   adult: Bound,
   puppy: Bound,
   shares: Shares,
 ) {
+  food = drawn.mended()
   batch = batch_of(food.recipe())
   market = Market {
     profiles: [

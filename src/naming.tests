@@ -88,13 +88,6 @@ test "a name with several faults lists each, against the ingredient that has it"
   expect blockers(recipe, ["beef", "lamb", "duck"]) == [:absent("beef"), :absent("duck")]
 }
 
-test "a batch of nothing but water has no name" {
-  var water = with_water(stew(), 100)
-  water.ingredients.remove_range(0, 2)
-  water.batch_kg = 100
-  expect blockers(water, ["water"], flavour) == [:absent("water")]
-}
-
 test "the product's name follows the rule's wording" {
   batch = batch_of(stew())
   expect check_name(batch, dinner, ["chicken"]).product_name == "chicken dinner"

@@ -46,6 +46,12 @@ pub fn restate(batch: Batch, measure: Measure, per: Measure) -> Fraction {
     else fail Gap { measure: per, cause: :none_in_food }
 }
 
+// Returns the cooked total, or none if it can't be stated. It's for checking a recipe, and so it
+// doesn't ask for a Batch.
+pub fn known_total(recipe: Recipe, measure: Measure) -> Integer? {
+  cooked_total(recipe, measure) catch _ { none }
+}
+
 // Returns the whole batch's content after cooking, times 10^24. That's a million for each of the
 // weight, the analysis, the share that's kept and the change of unit, so nothing is rounded.
 fn cooked_total(recipe: Recipe, measure: Measure) -> Integer {
@@ -124,7 +130,7 @@ fn unit_factor(recipe: Recipe, measure: Measure) -> Int {
 }
 
 // The batch after cooking. No verdict depends on these.
-pub data Yield { kg: Fraction, moisture_percent: Fraction? }  // It's none if nothing is left.
+pub data Yield { kg: Fraction, moisture_percent: Fraction }
 
 pub fn cooked_yield(batch: Batch) -> Yield {
   losses = batch.recipe.cooking_losses
@@ -139,6 +145,6 @@ pub fn cooked_yield(batch: Batch) -> Yield {
   whole = water.add(dry.mul_int(million - losses.dry_matter.units))
   Yield {
     kg: Fraction.of(whole, Integer.from_int(million.pow(3))) else panic("a million is positive"),
-    moisture_percent: Fraction.of(water.mul_int(100), whole),
+    moisture_percent: Fraction.of(water.mul_int(100), whole) else panic("a batch has dry matter"),
   }
 }

@@ -48,7 +48,7 @@ test "water, whether added or cooked off, only changes the yield" {
 
   cooked = cooked_yield(batch_of(recipe))
   expect cooked.kg.text() == "200"
-  expect cooked.moisture_percent.map(percent => percent.text()) == "75"
+  expect cooked.moisture_percent.text() == "75"
 }
 
 test "one unknown value makes the total unknown" {
@@ -108,11 +108,6 @@ test "nothing is stated per zero" {
     measure: phosphorus,
     cause: :none_in_food,
   }
-
-  recipe.cooking_losses.dry_matter = 100
-  recipe.cooking_losses.water = 100
-  expect restated(recipe, calcium, :dry_weight) fails Gap { cause: :none_in_food, .. }
-  expect cooked_yield(batch_of(recipe)).moisture_percent is none
 }
 
 test "the largest numbers don't overflow" {

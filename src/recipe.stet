@@ -1,6 +1,9 @@
 // A recipe as its maker supplies it, and the checks that it has to pass before it's assessed.
 import json { Json }
-import ./recipe_rules { has_possible_analysis, is_acceptable, spells_each_thing_one_way }
+import ./nutrition { known_total }
+import ./recipe_rules {
+  has_possible_analysis, is_acceptable, is_possible_once_cooked, spells_each_thing_one_way,
+}
 import ./spelling { find_two_spellings }
 
 // Every number has a fixed count of decimal places, so that all the arithmetic on them is exact.
@@ -63,6 +66,8 @@ pub type RecipeError =
   | more_than_dry_matter(ingredient: Text, nutrient: Text)
   | water_is_not_plain(ingredient: Text)
   | spelled_two_ways(Text, Text)
+  | no_dry_matter
+  | more_than_cooked_dry_matter(nutrient: Text)
 
 pub RecipeError is Shown {
   fn text(self) -> Text {
@@ -78,6 +83,9 @@ pub RecipeError is Shown {
         "{ingredient} is 100% moisture, so it can't have energy or nutrients, or count as anything"
       :spelled_two_ways(one, other) =>
         "ingredients count as \"{one}\" and as \"{other}\", so spell them one way"
+      :no_dry_matter => "the cooked food has no dry matter"
+      :more_than_cooked_dry_matter(nutrient) =>
+        "the cooked food has more {nutrient} than dry matter, so check the cooking losses"
     }
   }
 }
@@ -99,6 +107,7 @@ pub fn Batch.new(take recipe: Recipe) -> Batch {
   if sum != recipe.batch_kg { fail RecipeError.weights_differ(sum, recipe.batch_kg) }
   for ingredient in recipe.ingredients { check_analysis(ingredient, recipe.units) }
   check_spelling(recipe.ingredients)
+  check_cooked_food(recipe)
   Batch { recipe }
 }
 
@@ -134,6 +143,20 @@ fn check_spelling(ingredients: [Ingredient]) {
 
   if find_two_spellings(ingredients.filter_map(each => each.counts_as)) is some((one, other)) {
     fail RecipeError.spelled_two_ways(one, other)
+  }
+}
+
+fn check_cooked_food(recipe: Recipe) {
+  claim succeeds == is_possible_once_cooked(recipe)
+
+  dry_kg = known_total(recipe, :dry_weight) else panic("moisture and its loss are always given")
+  if dry_kg.is_zero() { fail RecipeError.no_dry_matter }
+
+  // Each nutrient is taken alone, since some are part of others. One in IU has no known weight.
+  dry_grams = dry_kg.mul_int(1_000)
+  for nutrient, _ in recipe.units {
+    grams = known_total(recipe, :nutrient(nutrient, :g)) else continue
+    if grams.compare(dry_grams) > 0 { fail RecipeError.more_than_cooked_dry_matter(nutrient) }
   }
 }
 

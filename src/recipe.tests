@@ -69,6 +69,57 @@ test "plain water can't carry energy, a nutrient or a name" {
   expect Batch(recipe) fails RecipeError.water_is_not_plain("water")
 }
 
+test "a food that's cooked away to nothing is refused" {
+  var recipe = stew()
+  recipe.cooking_losses.water = each(0, 100)
+  recipe.cooking_losses.dry_matter = 100
+  recipe.cooking_losses.energy = none
+  expect Batch(recipe) fails RecipeError.no_dry_matter
+}
+
+test "so is a batch of nothing but water" {
+  var water = with_water(stew(), 100)
+  water.ingredients.remove_range(0, 2)
+  water.batch_kg = 100
+  expect Batch(water) fails RecipeError.no_dry_matter
+}
+
+// Cooking leaves 15 kg of dry matter, which is what the protein weighs. The calcium and the
+// phosphorus are on top of that.
+fn shrunken_stew() -> Recipe {
+  var recipe = stew()
+  recipe.cooking_losses.dry_matter = 70
+  recipe.cooking_losses.energy = 70
+  recipe
+}
+
+test "the cooked dry matter limits each nutrient alone, in each unit of mass" {
+  (unit, thigh, rice): (Unit, Amount, Amount) =
+    each((:g, 200, 75), (:mg, 200_000, 75_000), (:mcg, 200_000_000, 75_000_000))
+  var recipe = shrunken_stew()
+  recipe.units["protein"] = unit
+  recipe.ingredients[0].nutrients["protein"] = thigh
+  recipe.ingredients[1].nutrients["protein"] = rice
+  expect Batch(recipe) succeeds
+
+  recipe.ingredients[1].nutrients["protein"] = rice + 0.000001
+  expect Batch(recipe) fails RecipeError.more_than_cooked_dry_matter("protein")
+}
+
+test "it doesn't limit a nutrient that's unknown or in IU" {
+  var recipe = shrunken_stew()
+  recipe.ingredients[0].nutrients["protein"] = 300
+  expect Batch(recipe) fails RecipeError.more_than_cooked_dry_matter("protein")
+
+  match each(0..3) {
+    0 => recipe.ingredients[1].nutrients["protein"] = none
+    1 => recipe.cooking_losses.nutrients["protein"] = none
+    else => recipe.units["protein"] = :iu
+  }
+
+  expect Batch(recipe) succeeds
+}
+
 const oil = `
   {
     "species": "cat", "batch_kg": 2.5, "units": {"vitamin E": "IU", "zinc": "mg"},

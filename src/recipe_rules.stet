@@ -1,5 +1,6 @@
 // Which recipes are accepted, in exact arithmetic. The claims on the code refer to these
 // definitions, which deliberately share no helper with it but `reading`.
+import ./nutrient_rules { content, is_known }
 import ./recipe { Amount, Ingredient, Name, Recipe, Unit }
 import ./spelling { reading }
 
@@ -7,6 +8,17 @@ pub spec fn is_acceptable(recipe: Recipe) -> Bool {
   recipe.ingredients.sum(each => each.kg.units) == recipe.batch_kg.units
     and every each in recipe.ingredients { has_possible_analysis(each, recipe.units) }
     and spells_each_thing_one_way(recipe.ingredients)
+    and is_possible_once_cooked(recipe)
+}
+
+pub spec fn is_possible_once_cooked(recipe: Recipe) -> Bool {
+  content(recipe, :dry_weight) > 0
+    and every nutrient, _ in recipe.units { fits_in_cooked_dry_matter(recipe, nutrient) }
+}
+
+pub spec fn fits_in_cooked_dry_matter(recipe: Recipe, nutrient: Name) -> Bool {
+  not is_known(recipe, :nutrient(nutrient, :g))
+    or content(recipe, :nutrient(nutrient, :g)) <= 1_000 * content(recipe, :dry_weight)
 }
 
 pub spec fn spells_each_thing_one_way(ingredients: [Ingredient]) -> Bool {

@@ -33,8 +33,7 @@ pub fn label_text(verdict: LabelVerdict) -> Text {
 
 fn yield_text(batch: Batch) -> Text {
   cooked = cooked_yield(batch)
-  moisture = cooked.moisture_percent else return line("After cooking: nothing is left")
-  line("After cooking: {cooked.kg.text()} kg, with {moisture.text()}% moisture")
+  line("After cooking: {cooked.kg.text()} kg, with {cooked.moisture_percent.text()}% moisture")
 }
 
 fn nutrient_table(batch: Batch) -> Text {

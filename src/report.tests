@@ -37,17 +37,6 @@ test "each gap says what's missing" {
 
 expect verdict_text(false, "a\n  permitted  b", ["c"]).lines().size == 2
 
-test "a food that's cooked away to nothing has no figures" {
-  var recipe = stew()
-  recipe.cooking_losses.water = 100
-  recipe.cooking_losses.dry_matter = 100
-  recipe.cooking_losses.energy = none
-  batch = batch_of(recipe)
-  expect yield_text(batch) == "After cooking: nothing is left\n"
-  expect nutrient_table(batch).lines()[1].words().list() == ["protein", "g", "undefined", "unknown"]
-  expect reason(recipe, calcium).ends_with("the food has no dry matter")
-}
-
 test "the all-stages line names each blocked stage, and each of its nutrients once" {
   short = Limit { ..calcium, min: 13 }
   profiles = [

@@ -6,7 +6,7 @@ import ./naming { Named, NamingRule, check_name, share_percent }
 import ./nutrient_rules { brings, content, is_analysed, is_complete, is_known, meets }
 import ./nutrition { Measure }
 import ./recipe { Amount, Batch, Ingredient, Name, Recipe }
-import ./recipe_rules { is_acceptable }
+import ./recipe_rules { fits_in_cooked_dry_matter, is_acceptable }
 
 spec fn solids(ingredients: [Ingredient]) -> [Ingredient] {
   ingredients.filter(each => each.moisture < 100)
@@ -174,6 +174,12 @@ pub proof fn a_wetter_recipe_is_accepted(dry: Batch, wet: Recipe, at: Int) {
 
   claim identical(Batch(wet).recipe, wet)
   claim differ_only_in_water(dry.recipe, wet)
+
+  // The cooked food holds what it did before.
+  water_brings_nothing(dry.recipe, wet, :dry_weight)
+  prove every nutrient, _ in wet.units { fits_in_cooked_dry_matter(wet, nutrient) } by {
+    water_brings_nothing(dry.recipe, wet, :nutrient(nutrient, :g))
+  }
 
   // Both sides of the sum rise by the same weight, and no analysis changes.
   prove is_acceptable(wet)
