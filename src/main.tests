@@ -220,6 +220,53 @@ test "a food with no dry matter can't pass a limit by energy" with scenarios {
   })
 }
 
+fn wrong_energy(figure: Str) -> Text {
+  "r: the cooked food has {figure} kcal per kg dry weight, and has to have 1,000 to 10,000."
+    + " Energy is in kcal per kg as weighed"
+}
+
+test "energy can't be given per 100 g, to pass a minimum by energy" with scenarios {
+  with_tool(() => {
+    recipe =
+      recipe_json.replace(`"thiamine": 60, "vitamin D": 15`, `"thiamine": 80, "vitamin D": 15`)
+    write_file("r", recipe)
+    result = run_command("label r m --stage puppy")
+    expect result.exit_code == 1 and result.stdout.contains("thiamine is 0.39136 mg per 1000 kcal")
+
+    var per_100_g = copy recipe
+    for kcal in [1700, 1150, 3300, 8500] {
+      per_100_g = per_100_g.replace("\"kcal\": {kcal},", "\"kcal\": {kcal / 10},")
+    }
+
+    write_file("r", per_100_g)
+    expect_refusal("--stage puppy", wrong_energy("447.336"))
+  })
+}
+
+test "a known energy is 1,000 to 10,000 kcal per kg dry weight, with any water" with scenarios {
+  (kcal, refused_as): (Str, Str?) = each(
+    ("", none),
+    (`"kcal": 1000,`, none),
+    (`"kcal": 10000,`, none),
+    (`"kcal": 0,`, "0"),
+    (`"kcal": 999.999999,`, "999.999"),
+    (`"kcal": 10000.000001,`, "10000.001"),
+  )
+
+  dry = meal_json.replace(`"moisture": 0,`, `"moisture": 0,` + kcal)
+  wet = dry
+    .replace(`"batch_kg": 1`, `"batch_kg": 100`)
+    .replace("}],", `}, {"name": "water", "kg": 99, "moisture": 100}],`)
+  with_tool(() => {
+    write_file("r", if each(true, false) { wet } else { dry })
+    if refused_as is some(figure) {
+      expect_refusal("--stage adult", wrong_energy(figure))
+    } else {
+      expect run_command("report r m").exit_code == 0
+    }
+  })
+}
+
 test "one life stage can't pass for all of them" with scenarios {
   // The sample meets this profile, but not the one for large-breed puppies.
   with_tool(() => {
