@@ -1,7 +1,7 @@
 // Harm that must never happen, stated about the library's own functions without restating its
 // rules. What water can't do is in water_guarantees.stet.
 import ./labels { Label, Market, assess, check_label }
-import ./life_stages { Limit, Profile, check_stage }
+import ./life_stages { Limit, Profile, check_limit, check_stage }
 import ./naming { Named, NamingRule, check_name }
 import ./nutrient_rules { content, is_complete, meets }
 import ./nutrition { Measure, restate }
@@ -57,5 +57,16 @@ pub proof fn only_a_food_that_can_exist_is_judged(batch: Batch, nutrient: Name) 
   claim content(batch.recipe, :dry_weight) > 0
   claim if restate(batch, :nutrient(nutrient, :g), :dry_weight) returns grams {
     grams.numerator.value() <= 1_000 * grams.denominator.value()
+  }
+}
+
+// No limit by energy is passed on a figure that no food has, as one from kcal per 100 g would be.
+pub proof fn only_a_real_energy_supports_a_claim(batch: Batch, limit: Limit) {
+  require limit.per is :energy
+
+  claim if check_limit(batch, limit) returns none {
+    dry_kg = content(batch.recipe, :dry_weight)
+    kcal = 1_000 * content(batch.recipe, :energy)
+    1_000 * dry_kg <= kcal <= 10_000 * dry_kg
   }
 }
