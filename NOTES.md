@@ -9,7 +9,7 @@ SPEC.md is a brief, so these were decided here. In 1 to 5, the choice is the one
 4. **Which life stages are "listed"?** All that the market's table has for the recipe's species. If it has none, the check is refused, so that "all stages" can't pass with nothing tested.
 5. **Are the batch weight and the shares taken before or after cooking?** Before, at mixing.
 6. **What is plain water?** An ingredient with 100% moisture. A broth or a soaked grain is an ordinary ingredient, and all of its weight counts toward its share. So the sample's water, entered at 99.9999% moisture and counting as beef, earns "beef dinner". The alternative is a moisture limit for what a name may count.
-7. **Should a recipe's energy be checked?** It's taken as given, so energy per 100 g inflates every figure by energy.
+7. **Should a recipe's figures be checked against each other?** Yes, by rule 10.
 8. **Should names be checked against a list?** No, there's none. A profile for `dogs` is another species', so all stages for `dog` skips it. A `counts_as` is believed, even "salmon and chicken" on chicken alone. A label with only a name isn't checked against the market's species. The alternative is for the market to list its species and the things that may be named.
 9. **Is a `null` bound unknown, as a `null` nutrient is?** No, `"max": null` means that there's no maximum. The alternative is to refuse it.
 10. **Do other projects need to import the library?** It's taken that they don't. Modules in src/ can call it, but `stet add` refuses the folder. Making it a package would move the library and the command.
@@ -24,12 +24,12 @@ SPEC.md is a brief, so these were decided here. In 1 to 5, the choice is the one
 7. Every claim that's blocked says which nutrient or ingredient blocks it, and what it says is true.
 8. Every claim that the command is given is checked, or the call is refused.
 9. A name's case or spacing never hides a life stage or an ingredient from a verdict.
-10. No verdict is given on a cooked food that has no dry matter, or more of a nutrient than dry matter. Rounding never decides.
+10. No verdict is given on a cooked food that has no dry matter, more of a nutrient than dry matter, or a known energy outside 1,000 to 10,000 kcal per kg dry weight. Rounding never decides.
 
 ## Other rules
 - A value that equals a minimum or a maximum passes. Named ingredients of equal weight may come in either order.
 - Masses convert between g, mg and mcg. IU never converts to or from a mass, so such a limit is blocked.
-- A limit per something that the food has none of is blocked, even if it's only a minimum.
+- A ratio to a nutrient that the food has none of is blocked, even if it's only a minimum.
 - Energy comes from the analyses, and is never estimated from protein and fat.
 - Plain water holds nothing, even where its analysis says `null`.
 - Names of nutrients, species, stages, styles and ingredients match exactly, including their case. So a file is refused if it spells one species, one species' life stage, one style or one `counts_as` in two ways that differ only in case, spacing, invisible characters or how an accent is encoded.
@@ -41,4 +41,4 @@ SPEC.md is a brief, so these were decided here. In 1 to 5, the choice is the one
 - A file is refused if it has an unknown or repeated field, a blank name, or a number with too many decimal places.
 - Asking for a life stage or a style that the market doesn't list is an error, and not a blocked label.
 - In the report's table, a nutrient's name is put in quotes if it ends with a space or doesn't start with a visible letter or digit, so that its row can't pass for a verdict.
-- Figures are printed to three decimal places, or six below 1. A blocker's is rounded away from the bound that it misses.
+- Figures are printed to three decimal places, or six below 1. A blocker's or a refusal's is rounded away from the bound that it misses.

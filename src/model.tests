@@ -102,7 +102,14 @@ fn Food.has_too_much_protein(self) -> Bool {
   @parts().sum(part => part.kg * part.dry * part.protein * @kept.protein) > 4 * @dry_matter()
 }
 
-fn Food.is_refused(self) -> Bool { @dry_matter() == 0 or @has_too_much_protein() }
+fn Food.has_wrong_energy(self) -> Bool {
+  kcal = 1000 * (@holds(:energy) else return false)
+  kcal < 1000 * @dry_matter() or kcal > 10_000 * @dry_matter()
+}
+
+fn Food.is_refused(self) -> Bool {
+  @dry_matter() == 0 or @has_too_much_protein() or @has_wrong_energy()
+}
 
 test "the recipes that are refused match the model" (food: Food) {
   if food.is_refused() {
@@ -117,6 +124,12 @@ fn Food.mended(self) -> Food {
   var food = self
   if food.dry_matter() == 0 { food.kept.dry = 4 }
   if food.has_too_much_protein() { food.kept.protein = 0 }
+  if food.has_wrong_energy() {
+    food.kept.energy = food.kept.dry
+    food.first.energy = food.first.dry
+    for edit part in food.rest { part.energy = part.dry }
+  }
+
   food
 }
 

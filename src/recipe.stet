@@ -1,5 +1,6 @@
 // A recipe as its maker supplies it, and the checks that it has to pass before it's assessed.
 import json { Json }
+import ./fraction { Fraction }
 import ./nutrition { known_total }
 import ./recipe_rules {
   has_possible_analysis, is_acceptable, is_possible_once_cooked, spells_each_thing_one_way,
@@ -59,6 +60,10 @@ pub data Recipe {
 
 pub Recipe is Json
 
+// The kcal that a kilogram of the cooked food's dry matter may have.
+const min_kcal = 1_000
+const max_kcal = 10_000
+
 pub type RecipeError =
   // The sum is none if it overflows.
   | weights_differ(ingredients_kg: Number?, batch_kg: Kilograms)
@@ -68,6 +73,7 @@ pub type RecipeError =
   | spelled_two_ways(Text, Text)
   | no_dry_matter
   | more_than_cooked_dry_matter(nutrient: Text)
+  | energy_out_of_range(kcal_per_kg_dry: Fraction)
 
 pub RecipeError is Shown {
   fn text(self) -> Text {
@@ -86,6 +92,13 @@ pub RecipeError is Shown {
       :no_dry_matter => "the cooked food has no dry matter"
       :more_than_cooked_dry_matter(nutrient) =>
         "the cooked food has more {nutrient} than dry matter, so check the cooking losses"
+      :energy_out_of_range(kcal) => {
+        // It's rounded away from the bound that it misses, so that it never looks as if it met it.
+        figure = kcal.text(if kcal.compare(min_kcal) < 0 { :floor } else { :ceiling })
+        range = "{min_kcal.with_commas()} to {max_kcal.with_commas()}"
+        "the cooked food has {figure} kcal per kg dry weight, and has to have {range}."
+          + " Energy is in kcal per kg as weighed"
+      }
     }
   }
 }
@@ -157,6 +170,13 @@ fn check_cooked_food(recipe: Recipe) {
   for nutrient, _ in recipe.units {
     grams = known_total(recipe, :nutrient(nutrient, :g)) else continue
     if grams.compare(dry_grams) > 0 { fail RecipeError.more_than_cooked_dry_matter(nutrient) }
+  }
+
+  // This catches energy that's per 100 g, which would overstate every figure by energy.
+  thousand_kcal = known_total(recipe, :energy) else return
+  kcal = Fraction.of(thousand_kcal.mul_int(1_000), dry_kg) else panic("there's dry matter")
+  if kcal.compare(min_kcal) < 0 or kcal.compare(max_kcal) > 0 {
+    fail RecipeError.energy_out_of_range(kcal)
   }
 }
 

@@ -120,6 +120,26 @@ test "it doesn't limit a nutrient that's unknown or in IU" {
   expect Batch(recipe) succeeds
 }
 
+test "energy is checked after cooking, and only if it's known" {
+  // The stew has 4,000 kcal per kg dry weight. The losses that are accepted put it on a bound.
+  (on_bound, beyond): ((Percent, Percent), (Percent, Percent)) =
+    each(((0, 75), (0, 75.0001)), ((60, 0), (60.0001, 0)))
+  var recipe = stew()
+  (recipe.cooking_losses.dry_matter, recipe.cooking_losses.energy) = on_bound
+  expect Batch(recipe) succeeds
+
+  (recipe.cooking_losses.dry_matter, recipe.cooking_losses.energy) = beyond
+  expect Batch(recipe) fails RecipeError.energy_out_of_range(_)
+
+  if each(true, false) {
+    recipe.ingredients[1].kcal = none
+  } else {
+    recipe.cooking_losses.energy = none
+  }
+
+  expect Batch(recipe) succeeds
+}
+
 const oil = `
   {
     "species": "cat", "batch_kg": 2.5, "units": {"vitamin E": "IU", "zinc": "mg"},

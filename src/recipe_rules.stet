@@ -13,7 +13,14 @@ pub spec fn is_acceptable(recipe: Recipe) -> Bool {
 
 pub spec fn is_possible_once_cooked(recipe: Recipe) -> Bool {
   content(recipe, :dry_weight) > 0
+    and has_energy_in_range(recipe)
     and every nutrient, _ in recipe.units { fits_in_cooked_dry_matter(recipe, nutrient) }
+}
+
+// Energy is counted in thousands of kcal, so this is 1,000 to 10,000 kcal per kg dry weight.
+spec fn has_energy_in_range(recipe: Recipe) -> Bool {
+  dry_kg = content(recipe, :dry_weight)
+  not is_known(recipe, :energy) or dry_kg <= content(recipe, :energy) <= 10 * dry_kg
 }
 
 pub spec fn fits_in_cooked_dry_matter(recipe: Recipe, nutrient: Name) -> Bool {

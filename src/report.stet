@@ -67,10 +67,9 @@ fn is_visible_letter_or_digit(c: Char) -> Bool {
     and not unicode.is_default_ignorable(c)
 }
 
+// A batch never has zero dry matter or energy, so a figure is only missing if it's unknown.
 fn cell(batch: Batch, measure: Measure, per: Measure) -> Text {
-  restate(batch, measure, per).text() catch gap {
-    if gap.cause is :none_in_food { "undefined" } else { "unknown" }
-  }
+  restate(batch, measure, per).text() catch _ { "unknown" }
 }
 
 // The text begins with the word for this verdict.

@@ -177,6 +177,7 @@ pub proof fn a_wetter_recipe_is_accepted(dry: Batch, wet: Recipe, at: Int) {
 
   // The cooked food holds what it did before.
   water_brings_nothing(dry.recipe, wet, :dry_weight)
+  water_brings_nothing(dry.recipe, wet, :energy)
   prove every nutrient, _ in wet.units { fits_in_cooked_dry_matter(wet, nutrient) } by {
     water_brings_nothing(dry.recipe, wet, :nutrient(nutrient, :g))
   }
