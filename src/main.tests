@@ -267,6 +267,39 @@ test "a known energy is 1,000 to 10,000 kcal per kg dry weight, with any water" 
   })
 }
 
+// The sample, with broth in place of its water.
+fn with_broth(fields: Str) -> Text {
+  recipe_json.replace(`"water", "kg": 410, "moisture": 100`, `"beef broth", "kg": 410, ` + fields)
+}
+
+test "broth can't earn a meat name" with scenarios {
+  with_tool(() => {
+    write_file("r", with_broth(`"counts_as": "beef", "moisture": ` + each("99", "96.0001")))
+    expect_refusal(
+      "--named beef --style dinner",
+      "r: beef broth is more than 96% moisture, so it can't have a counts_as",
+    )
+  })
+}
+
+test "an ingredient with exactly 96% moisture can" with scenarios {
+  with_tool(() => {
+    write_file("r", with_broth(`"counts_as": "beef", "moisture": 96`))
+    expect run_command("label r m --named beef --style dinner").exit_code == 0
+  })
+}
+
+test "broth that counts as nothing is an ordinary ingredient, and not plain water" with scenarios {
+  with_tool(() => {
+    write_file("r", with_broth(`"moisture": 99`))
+    expect run_command("label r m --named chicken --style dinner").exit_code == 0
+
+    report = run_command("report r m").stdout
+    expect report.contains("the share of chicken is 44% without water")
+    expect report.contains("protein is unknown in beef broth")
+  })
+}
+
 test "one life stage can't pass for all of them" with scenarios {
   // The sample meets this profile, but not the one for large-breed puppies.
   with_tool(() => {
