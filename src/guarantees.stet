@@ -2,6 +2,7 @@
 // rules. What water can't do is in water_guarantees.stet.
 import ./labels { Label, Market, assess, check_label }
 import ./life_stages { Limit, Profile, check_limit, check_stage }
+import ./name_rules { named_weight }
 import ./naming { Named, NamingRule, check_name }
 import ./nutrient_rules { content, is_complete, meets }
 import ./nutrition { Measure, restate }
@@ -69,4 +70,11 @@ pub proof fn only_a_real_energy_supports_a_claim(batch: Batch, limit: Limit) {
     kcal = 1_000 * content(batch.recipe, :energy)
     1_000 * dry_kg <= kcal <= 10_000 * dry_kg
   }
+}
+
+// The weight that any name is judged on all comes from ingredients with at most 96% moisture.
+pub proof fn broth_never_earns_a_name(batch: Batch, named: [Name]) {
+  spec ingredients = batch.recipe.ingredients
+  claim named_weight(ingredients, named)
+    == named_weight(ingredients.filter(each => each.moisture <= 96), named)
 }
