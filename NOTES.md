@@ -8,7 +8,7 @@ SPEC.md is a brief, so these were decided here. In 1 to 5, the choice is the one
 3. **If a profile limits a nutrient both by dry weight and by energy, is either enough?** No, every listed limit has to pass. A market that accepts either needs two market files.
 4. **Which life stages are "listed"?** All that the market's table has for the recipe's species. If it has none, the check is refused, so that "all stages" can't pass with nothing tested.
 5. **Are the batch weight and the shares taken before or after cooking?** Before, at mixing.
-6. **What is plain water?** An ingredient with 100% moisture. A broth or a soaked grain is an ordinary ingredient, and all of its weight counts toward its share. So the sample's water, entered at 99.9999% moisture and counting as beef, earns "beef dinner". The alternative is a moisture limit for what a name may count.
+6. **What is plain water?** An ingredient with 100% moisture. A broth or a soaked grain is an ordinary ingredient, but see rule 11.
 7. **Should a recipe's figures be checked against each other?** Yes, by rule 10.
 8. **Should names be checked against a list?** No, there's none. A profile for `dogs` is another species', so all stages for `dog` skips it. A `counts_as` is believed, even "salmon and chicken" on chicken alone. A label with only a name isn't checked against the market's species. The alternative is for the market to list its species and the things that may be named.
 9. **Is a `null` bound unknown, as a `null` nutrient is?** No, `"max": null` means that there's no maximum. The alternative is to refuse it.
@@ -25,6 +25,7 @@ SPEC.md is a brief, so these were decided here. In 1 to 5, the choice is the one
 8. Every claim that the command is given is checked, or the call is refused.
 9. A name's case or spacing never hides a life stage or an ingredient from a verdict.
 10. No verdict is given on a cooked food that has no dry matter, more of a nutrient than dry matter, or a known energy outside 1,000 to 10,000 kcal per kg dry weight. Rounding never decides.
+11. An ingredient with more than 96% moisture never earns a name.
 
 ## Other rules
 - A value that equals a minimum or a maximum passes. Named ingredients of equal weight may come in either order.

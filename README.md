@@ -47,6 +47,7 @@ Energy, a nutrient or the loss of either is unknown if it's missing or `null`. T
 Each of these gets exit code 2, a reason and no verdicts, and the library refuses it too. A value that's exactly on a limit is accepted.
 - **Energy in the wrong unit.** The cooked food has less than 1,000 or more than 10,000 kcal per kg dry weight. If its energy is unknown, this isn't checked, and limits by energy are blocked.
 - **A food that can't exist.** After cooking it has no dry matter, as with plain water alone, or a nutrient weighs more than the dry matter, whether or not a profile limits it. Each nutrient is taken alone. Those that are unknown or in IU aren't checked.
+- **Broth as meat.** An ingredient with more than 96% moisture has a `counts_as`. Without one, broth is an ordinary ingredient, and isn't plain water.
 
 ## The library
 Its entry points are in [src/labels.stet](src/labels.stet). It reads no files and prints nothing. From a module in src/:
@@ -74,7 +75,7 @@ pub fn is_chicken_dinner_for_puppies(recipe_json: Str, market_json: Str) -> Bool
 These hold for every input, in exact arithmetic. They take the files' figures and names as true, and [NOTES.md](NOTES.md) says what a wrong one can get permitted. `Batch.new`, `assess` and `check_label` are also proved never to panic, short of running out of memory.
 
 **Recipes** ([src/recipe_rules.stet](src/recipe_rules.stet))
-- A recipe is accepted exactly when its weights sum to the batch weight, each nutrient has a unit and fits in its ingredient's dry matter, its plain water holds nothing, each `counts_as` is spelled one way, and the cooked food has dry matter, no known nutrient that outweighs it, and no known energy outside 1,000 to 10,000 kcal per kg of it. Nothing else can be assessed.
+- A recipe is accepted exactly when its weights sum to the batch weight, each nutrient has a unit and fits in its ingredient's dry matter, its plain water holds nothing, nothing with more than 96% moisture has a `counts_as`, each `counts_as` is spelled one way, and the cooked food has dry matter, no known nutrient that outweighs it, and no known energy outside 1,000 to 10,000 kcal per kg of it. Nothing else can be assessed.
 
 **Life stages** ([src/nutrient_rules.stet](src/nutrient_rules.stet))
 - A life stage is permitted exactly when the cooked food meets all of its minimums, maximums and ratios, with no rounding.

@@ -117,6 +117,7 @@ test "the largest numbers don't overflow" {
   for edit ingredient in recipe.ingredients {
     ingredient.kg = 4_500_000_000_000
     ingredient.moisture = 99.9999
+    ingredient.counts_as = none
     ingredient.kcal = 0.01
     ingredient.nutrients = Map.of_pairs([("protein", 9_000_000_000_000)])
   }

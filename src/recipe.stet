@@ -60,6 +60,9 @@ pub data Recipe {
 
 pub Recipe is Json
 
+// Anything wetter, such as a broth, is too nearly water to count as what it's made from.
+const max_named_moisture = 96
+
 // The kcal that a kilogram of the cooked food's dry matter may have.
 const min_kcal = 1_000
 const max_kcal = 10_000
@@ -70,6 +73,7 @@ pub type RecipeError =
   | no_unit(ingredient: Text, nutrient: Text)
   | more_than_dry_matter(ingredient: Text, nutrient: Text)
   | water_is_not_plain(ingredient: Text)
+  | too_wet_to_name(ingredient: Text)
   | spelled_two_ways(Text, Text)
   | no_dry_matter
   | more_than_cooked_dry_matter(nutrient: Text)
@@ -87,6 +91,8 @@ pub RecipeError is Shown {
         "{ingredient} has more {nutrient} than dry matter, so its analysis can't be as weighed"
       :water_is_not_plain(ingredient) =>
         "{ingredient} is 100% moisture, so it can't have energy or nutrients, or count as anything"
+      :too_wet_to_name(ingredient) =>
+        "{ingredient} is more than {max_named_moisture}% moisture, so it can't have a counts_as"
       :spelled_two_ways(one, other) =>
         "ingredients count as \"{one}\" and as \"{other}\", so spell them one way"
       :no_dry_matter => "the cooked food has no dry matter"
@@ -139,6 +145,10 @@ fn check_analysis(ingredient: Ingredient, units: Map<Name, Unit>) {
 
   if ingredient.is_plain_water() and not has_only_water(ingredient) {
     fail RecipeError.water_is_not_plain(ingredient.name)
+  }
+
+  if ingredient.moisture > max_named_moisture and ingredient.counts_as is not none {
+    fail RecipeError.too_wet_to_name(ingredient.name)
   }
 
   for nutrient, amount in ingredient.nutrients {

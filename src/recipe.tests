@@ -69,6 +69,18 @@ test "plain water can't carry energy, a nutrient or a name" {
   expect Batch(recipe) fails RecipeError.water_is_not_plain("water")
 }
 
+test "nor can anything else with more than 96% moisture carry a name" {
+  var recipe = with_water(stew(), 5)
+  recipe.ingredients[2] = Ingredient { name: "broth", kg: 5, moisture: 96, counts_as: "chicken" }
+  expect Batch(recipe) succeeds
+
+  recipe.ingredients[2].moisture = each(96.0001, 99.9999)
+  expect Batch(recipe) fails RecipeError.too_wet_to_name("broth")
+
+  recipe.ingredients[2].counts_as = none
+  expect Batch(recipe) succeeds
+}
+
 test "a food that's cooked away to nothing is refused" {
   var recipe = stew()
   recipe.cooking_losses.water = each(0, 100)

@@ -40,6 +40,7 @@ pub spec fn spells_each_thing_one_way(ingredients: [Ingredient]) -> Bool {
 
 pub spec fn has_possible_analysis(ingredient: Ingredient, units: Map<Name, Unit>) -> Bool {
   (ingredient.moisture < 100 or holds_nothing(ingredient))
+    and (ingredient.moisture <= 96 or ingredient.counts_as is none)
     and every nutrient, amount in ingredient.nutrients {
       units.get(nutrient) is some(unit) and fits_in_dry_matter(ingredient, amount, unit)
     }
