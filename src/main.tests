@@ -300,6 +300,57 @@ test "broth that counts as nothing is an ordinary ingredient, and not plain wate
   })
 }
 
+// The sample's tables, with this list of species or with no such field.
+fn market_listing(species: Str?) -> Text {
+  tables = market_json.cut_text(`"profiles"`).1 else panic("the sample has profiles")
+  field = if species is some(list) { "\"species\": {list}, " } else { "" }
+  "\{{field}\"profiles\"{tables}"
+}
+
+// The sample has too much calcium for this life stage.
+fn misspell_large_breeds(market: Str) -> Text {
+  stage = `, "life_stage": "large-breed puppy"`
+  market.replace(`"dog"` + stage, `"dogs"` + stage)
+}
+
+test "a misspelled species can't drop a life stage if the market lists its species" with scenarios {
+  with_tool(() => {
+    write_file("m", misspell_large_breeds(market_listing(`["dog"]`)))
+    expect_refusal(
+      each("--all-stages", "--stage adult", "--named chicken --style dinner"),
+      "m: a profile is for dogs, which isn't in the market's list of species",
+    )
+  })
+}
+
+test "with no list, it's taken for another species" with scenarios {
+  with_tool(() => {
+    write_file("m", misspell_large_breeds(market_listing(each(none, "null"))))
+    expect run_command("label r m --all-stages").exit_code == 0
+  })
+}
+
+test "the recipe's species has to be in the list, even for only a name" with scenarios {
+  with_tool(() => {
+    write_file("r", recipe_json.replace(`"dog"`, `"cat"`))
+    write_file("m", market_listing(`["dog"]`))
+    expect_refusal(
+      "--named chicken --style dinner",
+      "m: the recipe is for cat, which isn't in the market's list of species",
+    )
+
+    write_file("m", market_listing(`["dog", "cat"]`))
+    expect run_command("label r m --named chicken --style dinner").exit_code == 0
+  })
+}
+
+test "a list doesn't change the report, even if a species has no profile" with scenarios {
+  with_tool(() => {
+    write_file("m", market_listing(each(none, `["dog"]`, `["dog", "cat"]`)))
+    expect run_command("report r m") == CommandResult { stdout: sample_report }
+  })
+}
+
 test "one life stage can't pass for all of them" with scenarios {
   // The sample meets this profile, but not the one for large-breed puppies.
   with_tool(() => {
