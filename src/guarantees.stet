@@ -78,3 +78,17 @@ pub proof fn broth_never_earns_a_name(batch: Batch, named: [Name]) {
   claim named_weight(ingredients, named)
     == named_weight(ingredients.filter(each => each.moisture <= 96), named)
 }
+
+// A market that lists its species gives no verdict while a profile or the recipe is for another.
+pub proof fn no_verdict_strays_from_the_species(
+  batch: Batch,
+  market: Market,
+  label: Label,
+  stray: Name,
+) {
+  require market.species is some(listed) and not listed.has(stray)
+  require batch.recipe.species == stray or any each in market.profiles { each.species == stray }
+
+  claim assess(batch, market) fails _
+  claim check_label(batch, market, label) fails _
+}

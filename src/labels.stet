@@ -20,7 +20,11 @@ pub type NamingRules = List<NamingRule>
     Set.of(it.map(each => reading(each.wording))).size == it.size,
     "gives two styles the same wording"
 
-pub data Market { profiles: Profiles, naming_rules: NamingRules }
+pub data Market {
+  species: List<Name>? = none,  // With no list, any species is believed.
+  profiles: Profiles,
+  naming_rules: NamingRules,
+}
 
 pub Market is Json
 
