@@ -10,7 +10,7 @@ SPEC.md is a brief, so these were decided here. In 1 to 5, the choice is the one
 5. **Are the batch weight and the shares taken before or after cooking?** Before, at mixing.
 6. **What is plain water?** An ingredient with 100% moisture. A broth or a soaked grain is an ordinary ingredient, but see rule 11.
 7. **Should a recipe's figures be checked against each other?** Yes, by rule 10.
-8. **Should names be checked against a list?** No, there's none. A profile for `dogs` is another species', so all stages for `dog` skips it. A `counts_as` is believed, even "salmon and chicken" on chicken alone. A label with only a name isn't checked against the market's species. The alternative is for the market to list its species and the things that may be named.
+8. **Should names be checked against a list?** Only species, by rule 12.
 9. **Is a `null` bound unknown, as a `null` nutrient is?** No, `"max": null` means that there's no maximum. The alternative is to refuse it.
 10. **Do other projects need to import the library?** It's taken that they don't. Modules in src/ can call it, but `stet add` refuses the folder. Making it a package would move the library and the command.
 
@@ -26,6 +26,7 @@ SPEC.md is a brief, so these were decided here. In 1 to 5, the choice is the one
 9. A name's case or spacing never hides a life stage or an ingredient from a verdict.
 10. No verdict is given on a cooked food that has no dry matter, more of a nutrient than dry matter, or a known energy outside 1,000 to 10,000 kcal per kg dry weight. Rounding never decides.
 11. An ingredient with more than 96% moisture never earns a name.
+12. In a market that lists its species, no profile is for a species outside the list, or the market is refused.
 
 ## Other rules
 - A value that equals a minimum or a maximum passes. Named ingredients of equal weight may come in either order.

@@ -39,6 +39,7 @@ Energy, a nutrient or the loss of either is unknown if it's missing or `null`. T
 
 | [A market](sample/market.json) | |
 |-|-|
+| `species` | Optionally, all of the market's species, as in `["dog", "cat"]`. One that's listed needn't have a profile. If it's missing or `null`, there's no list. |
 | `profiles` | Each has a `species`, a `life_stage` and `limits`. None may be called "all life stages", since that claim needs every profile. |
 | A limit | A `nutrient` and its `unit`, a `min`, a `max` or both, and what they're `per`: `"kg dry weight"`, `"1000 kcal"`, or for a ratio `{"nutrient": ["phosphorus", "g"]}`. |
 | `naming_rules` | Each has a `style` to ask for it by, and a `wording` of its own, with `*` where the ingredients go. `min_share` is the percent that they need together, leaving out plain water. Optionally, `min_share_with_water` is the same of the whole batch, `min_share_each` is for each one without water, and `"heaviest_first": false` lets them come in any order. |
@@ -48,6 +49,7 @@ Each of these gets exit code 2, a reason and no verdicts, and the library refuse
 - **Energy in the wrong unit.** The cooked food has less than 1,000 or more than 10,000 kcal per kg dry weight. If its energy is unknown, this isn't checked, and limits by energy are blocked.
 - **A food that can't exist.** After cooking it has no dry matter, as with plain water alone, or a nutrient weighs more than the dry matter, whether or not a profile limits it. Each nutrient is taken alone. Those that are unknown or in IU aren't checked.
 - **Broth as meat.** An ingredient with more than 96% moisture has a `counts_as`. Without one, broth is an ordinary ingredient, and isn't plain water.
+- **A misspelled species.** The market lists its species, and a profile's or the recipe's isn't exactly one of them. That goes even for a label with only a name.
 
 ## The library
 Its entry points are in [src/labels.stet](src/labels.stet). It reads no files and prints nothing. From a module in src/:
@@ -90,7 +92,7 @@ These hold for every input, in exact arithmetic. They take the files' figures an
 **Assessments and labels** ([src/labels.stet](src/labels.stet))
 - `assess` gives such a verdict for each life stage of the species, and for each thing that an ingredient counts as under each naming rule, and no others.
 - `check_label` gives one for each claim on the label, and permits it exactly when all of them pass.
-- They only fail if the market doesn't list the species, the life stage or the style that they need.
+- They fail if the market has a list of species that lacks a profile's or the recipe's. Otherwise they only fail if it has no profile or naming rule for what they need.
 
 **Spelling** ([src/guarantees.stet](src/guarantees.stet))
 - No life stage is left out of an all-stages claim, and no ingredient out of a permitted name's weights, for being spelled `Dog` in one place and `dog` in another. A real misspelling, such as `dgo`, is taken for something else.

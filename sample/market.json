@@ -1,4 +1,5 @@
 {
+  "species": ["dog"],
   "profiles": [
     {"species": "dog", "life_stage": "adult", "limits": [
       {"nutrient": "protein", "unit": "g", "per": "kg dry weight", "min": 180},

@@ -20,8 +20,11 @@ pub type NamingRules = List<NamingRule>
     Set.of(it.map(each => reading(each.wording))).size == it.size,
     "gives two styles the same wording"
 
+pub type SpeciesList = List<Name>
+  where find_two_spellings(it) is none, "spells one species in two ways"
+
 pub data Market {
-  species: List<Name>? = none,  // With no list, any species is believed.
+  species: SpeciesList? = none,  // With no list, any species is believed.
   profiles: Profiles,
   naming_rules: NamingRules,
 }
@@ -41,12 +44,45 @@ pub NotListed is Shown {
   }
 }
 
+// A species is missing from the market's own list, so it may be a misspelling.
+pub type StraySpecies = in_profile(Text) | in_recipe(Text)
+
+pub StraySpecies is Shown {
+  fn text(self) -> Text {
+    subject = match self {
+      :in_profile(species) => "a profile is for {species}"
+      :in_recipe(species) => "the recipe is for {species}"
+    }
+
+    "{subject}, which isn't in the market's list of species"
+  }
+}
+
+spec fn keeps_to_its_species(market: Market, recipe: Recipe) -> Bool {
+  listed = market.species else return true
+  listed.has(recipe.species) and every profile in market.profiles { listed.has(profile.species) }
+}
+
+// This isn't a `where` on Market, since that couldn't name the species in its message.
+fn check_species(batch: Batch, market: Market) {
+  claim succeeds == keeps_to_its_species(market, batch.recipe)
+
+  listed = Set.of(market.species else return)
+  for profile in market.profiles {
+    if not listed.has(profile.species) { fail StraySpecies.in_profile(profile.species) }
+  }
+
+  if not listed.has(batch.recipe.species) { fail StraySpecies.in_recipe(batch.recipe.species) }
+}
+
 // `names` tries each ingredient alone under each rule. For several in one name, use `check_label`.
 pub data Assessment { life_stages: StageVerdicts, names: List<NameVerdict> }
 
 pub fn assess(batch: Batch, market: Market) -> Assessment {
   claim never panics
-  claim fails == not lists_stage(market, batch.recipe, :all_stages)
+  claim succeeds
+    == (keeps_to_its_species(market, batch.recipe)
+      and lists_stage(market, batch.recipe, :all_stages))
   claim if succeeds {
     result.life_stages.permits_all_stages() == has_stage(batch.recipe, market, :all_stages)
   }
@@ -78,6 +114,7 @@ pub fn assess(batch: Batch, market: Market) -> Assessment {
     result.names.size == nameable(batch).size * market.naming_rules.size
   }
 
+  check_species(batch, market)
   life_stages = listed_stages(batch, market)
   var names = List<NameVerdict>()
   candidates = nameable(batch)
@@ -168,9 +205,10 @@ spec fn answers_name(
 pub fn check_label(batch: Batch, market: Market, label: Label) -> LabelVerdict {
   claim never panics
 
-  // It only fails if the market doesn't list something that the label claims.
+  // It only fails for a stray species, or if the market doesn't list something that's claimed.
   claim succeeds
-    == ((if label.name is some(wanted) { lists_style(market, wanted) } else { true })
+    == (keeps_to_its_species(market, batch.recipe)
+      and (if label.name is some(wanted) { lists_style(market, wanted) } else { true })
       and (if label.complete_for is some(wanted) {
         lists_stage(market, batch.recipe, wanted)
       } else {
@@ -205,6 +243,7 @@ pub fn check_label(batch: Batch, market: Market, label: Label) -> LabelVerdict {
     }
   }
 
+  check_species(batch, market)
   var verdict = LabelVerdict { name: none, stages: [] }
   if label.name is some(wanted) { verdict.name = claimed_name(batch, market, wanted) }
   if label.complete_for is some(wanted) { verdict.stages = claimed_stages(batch, market, wanted) }

@@ -85,3 +85,26 @@ test "a market can't list a life stage or a style twice, even in another spellin
     ..,
   }
 }
+
+test "a market's list has to have each profile's species, spelled exactly" {
+  (species, stray): (SpeciesList, Text) =
+    each((["dog"], "cat"), (["dog", "Cat"], "cat"), (["cat"], "dog"), ([], "dog"))
+  listing = Market { ..market(), species }
+  expect assess(batch_of(stew()), listing) fails StraySpecies.in_profile(stray)
+  expect check_label(batch_of(stew()), listing, Label {}) fails StraySpecies.in_profile(stray)
+}
+
+test "and the recipe's" {
+  listing = Market { ..market(), species: ["cat", "dog"] }
+  label = Label { name: name("dinner", ["chicken"]) }
+  expect check_label(batch_of(stew()), listing, label).is_permitted()
+
+  batch = batch_of(Recipe { ..stew(), species: "Dog" })
+  expect assess(batch, listing) fails StraySpecies.in_recipe("Dog")
+  expect check_label(batch, listing, label) fails StraySpecies.in_recipe("Dog")
+}
+
+test "the list may repeat a species, but not in another spelling" {
+  expect SpeciesList.of(["dog", "dog"]) is not none
+  expect SpeciesList.of(["dog", "Dog"]) is none
+}

@@ -116,7 +116,7 @@ test "a bad recipe is refused, with the reason" with scenarios {
       `"moisture": 100, "kcal": 5`,
       "r: water is 100% moisture, so it can't have energy or nutrients, or count as anything",
     ),
-    (`"dog"`, `"cat"`, "m: the market has no profile for the species cat"),
+    (`"dog"`, `"cat"`, "m: the recipe is for cat, which isn't in the market's list of species"),
   )
 
   with_tool(() => {
@@ -341,6 +341,14 @@ test "the recipe's species has to be in the list, even for only a name" with sce
 
     write_file("m", market_listing(`["dog", "cat"]`))
     expect run_command("label r m --named chicken --style dinner").exit_code == 0
+  })
+}
+
+test "a species with no profile has no report, whether or not it's in a list" with scenarios {
+  with_tool(() => {
+    write_file("r", recipe_json.replace(`"dog"`, `"cat"`))
+    write_file("m", market_listing(each(none, `["dog", "cat"]`)))
+    expect_refusal("--all-stages", "m: the market has no profile for the species cat")
   })
 }
 
