@@ -51,6 +51,8 @@ Each of these gets exit code 2, a reason and no verdicts, and the library refuse
 - **Broth as meat.** An ingredient with more than 96% moisture has a `counts_as`. Without one, broth is an ordinary ingredient, and isn't plain water.
 - **A misspelled species.** The market lists its species, and a profile's or the recipe's isn't exactly one of them. That goes even for a label with only a name.
 
+A wrong figure that's inside these limits is still believed. So is a `counts_as`, and so is a species in a market with no list, where all stages for `dog` skips a profile for `dogs`.
+
 ## The library
 Its entry points are in [src/labels.stet](src/labels.stet). It reads no files and prints nothing. From a module in src/:
 
@@ -74,7 +76,7 @@ pub fn is_chicken_dinner_for_puppies(recipe_json: Str, market_json: Str) -> Bool
 `labels.assess` gives the report's verdicts, each with its `blockers` as data. `nutrition.restate` gives one nutrient as an exact fraction.
 
 ## What's proved
-These hold for every input, in exact arithmetic. They take the files' figures and names as true, and [NOTES.md](NOTES.md) says what a wrong one can get permitted. `Batch.new`, `assess` and `check_label` are also proved never to panic, short of running out of memory.
+These hold for every input, in exact arithmetic. They take the figures and names of accepted files as true. `Batch.new`, `assess` and `check_label` are also proved never to panic, short of running out of memory.
 
 **Recipes** ([src/recipe_rules.stet](src/recipe_rules.stet))
 - A recipe is accepted exactly when its weights sum to the batch weight, each nutrient has a unit and fits in its ingredient's dry matter, its plain water holds nothing, nothing with more than 96% moisture has a `counts_as`, each `counts_as` is spelled one way, and the cooked food has dry matter, no known nutrient that outweighs it, and no known energy outside 1,000 to 10,000 kcal per kg of it. Nothing else can be assessed.
@@ -94,8 +96,14 @@ These hold for every input, in exact arithmetic. They take the files' figures an
 - `check_label` gives one for each claim on the label, and permits it exactly when all of them pass.
 - They fail if the market has a list of species that lacks a profile's or the recipe's. Otherwise they only fail if it has no profile or naming rule for what they need.
 
+**Slips** ([src/guarantees.stet](src/guarantees.stet))
+- A food that gets a verdict has dry matter, and no nutrient is ever stated at more than 1,000 g per kg of it.
+- A limit by energy only passes if the food has 1,000 to 10,000 kcal per kg dry weight.
+- None of the weight that earns a name comes from an ingredient with more than 96% moisture.
+- If a market lists its species, `assess` and `check_label` give no verdict while a profile or the recipe is for another.
+
 **Spelling** ([src/guarantees.stet](src/guarantees.stet))
-- No life stage is left out of an all-stages claim, and no ingredient out of a permitted name's weights, for being spelled `Dog` in one place and `dog` in another. A real misspelling, such as `dgo`, is taken for something else.
+- No life stage is left out of an all-stages claim, and no ingredient out of a permitted name's weights, for being spelled `Dog` in one place and `dog` in another. A real misspelling, such as `dgo`, is taken for something else, unless it's a species that the market's list lacks.
 
 **Water** ([src/water_guarantees.stet](src/water_guarantees.stet))
 - Two accepted recipes that differ only in their plain water, on any number of lines, get the same verdict on each limit, each life stage and all stages. They have the same shares without water.
@@ -112,7 +120,7 @@ These hold for every input, in exact arithmetic. They take the files' figures an
 - The rest of the printed text: that each verdict is printed, in order and beside its own subject, the product's name, the wording and rounding of the reasons, the table of nutrients, and the cooked weight and moisture.
 - Which spellings count as one name: those that differ only in case, spacing, invisible characters or how an accent is encoded.
 - That a market's life stages and wordings can't give a report two verdicts on the same words, and that a nutrient's name can't pass for a verdict.
-- The other exit codes, and the reason that's given for refusing a recipe.
+- The other exit codes, and the reason that's given for refusing a recipe or a species, with its figure or name.
 
 The verdicts, both as data and as printed, are also compared with a plain model on generated recipes, and the printed ones with Python's fractions on a recipe of 1,000 ingredients. That report takes 0.2 s, and one of 10,000 ingredients takes 5 s.
 
