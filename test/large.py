@@ -74,14 +74,16 @@ min_share = Fraction(round(Fraction(100 * 10**4, INGREDIENTS)), 10**4)
 for each in ingredients:
     expected.append((100 * each["kg"] / batch_kg >= min_share, f'"with {each["counts_as"]}"'))
 
-save("recipe.json", {
+recipe = {
     "species": "dog",
     "batch_kg": batch_kg,
     "units": {name: "mg" for name in NUTRIENTS},
     "ingredients": ingredients,
     "cooking_losses": losses,
-})
+}
+save("recipe.json", recipe)
 save("market.json", {
+    "species": ["dog"],
     "profiles": profiles,
     "naming_rules": [{"style": "with", "wording": "with *", "min_share": min_share}],
 })
@@ -96,3 +98,14 @@ found = [
 assert len(found) == len(expected), (len(found), len(expected))
 for verdict, wanted in zip(found, expected):
     assert verdict == wanted, (verdict, wanted)
+
+# The largest loss of energy that leaves 1,000 kcal per kg dry weight is accepted, and the next isn't.
+raw_energy = cooked(lambda each: each["kcal"] / 1000, Fraction(0))
+most_steps = math.floor((1 - bases["kg dry weight"] / raw_energy) * MILLION)
+for steps, exit_code in [(most_steps, 0), (most_steps + 1, 2)]:
+    losses["energy"] = Fraction(steps, 10**4)
+    save("recipe.json", recipe)
+    result = subprocess.run(command, capture_output=True, text=True)
+    assert result.returncode == exit_code, (steps, result.returncode, result.stderr)
+    if exit_code == 2:
+        assert result.stdout == "" and "has 999.99" in result.stderr, result.stderr
