@@ -16,6 +16,8 @@ None.
 10. No verdict is given on a cooked food that has no dry matter, more of a nutrient than dry matter, or a known energy outside 1,000 to 10,000 kcal per kg dry weight. Rounding never decides.
 11. An ingredient with more than 96% moisture never earns a name.
 12. In a market that lists its species, no profile is for a species outside the list, or the market is refused.
+13. `label` permits the label at every tried weight in a range that `adjust` gives, and at no other tried weight. "No weight passes" means that there's none. Rounding never decides.
+14. Each reason that `adjust` gives for having no range is true.
 
 ## Other rules
 - One unknown value blocks every limit that needs it, even a minimum that the other ingredients meet alone. A true zero has to be written as 0.
@@ -42,3 +44,8 @@ None.
 - Asking for a life stage or a style that the market doesn't list is an error, and not a blocked label.
 - In the report's table, a nutrient's name is put in quotes if it ends with a space or doesn't start with a visible letter or digit, so that its row can't pass for a verdict.
 - Figures are printed to three decimal places, or six below 1. A blocker's or a refusal's is rounded away from the bound that it misses.
+- In `adjust`'s reasons, each requirement is judged alone. So a weight can meet a minimum, a share or an order even though the recipe would be refused there, or a named ingredient is absent.
+- A name with one ingredient has one share without water, which has to reach the higher of `min_share` and `min_share_each`.
+- A reason about a minimum or a maximum names every value and loss that it needs and that's unknown at some tried weight, even if it would be missed anyway.
+- A step that's larger than the pair's total is allowed, and only 0 kg is tried.
+- Only the names given to `--against` and `--vary` have to be unique. Without `--vary`, two other ingredients with one name each get an answer.
