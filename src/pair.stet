@@ -1,0 +1,58 @@
+// Two ingredients of a recipe that trade weight, while their total and everything else stay the
+// same. A weight here is always the varied ingredient's.
+import ./recipe { Batch, Ingredient, Number, Recipe }
+import ./span { Milligrams }
+
+pub type Pair {
+  pub readonly batch: read Batch,
+  pub readonly varied: Size,  // This and `against` are positions in the recipe's ingredients.
+  pub readonly against: Size,
+  pub readonly total: Milligrams,
+  pub readonly first: Recipe,  // At a weight of 0, which leaves out the varied ingredient.
+  pub readonly last: Recipe,   // At the total, which leaves out the other.
+}
+
+pub fn Pair.new(batch: Batch, varied: Size, against: Size) -> Pair {
+  require varied < batch.recipe.ingredients.size and against < batch.recipe.ingredients.size
+  require varied != against
+
+  ingredients = batch.recipe.ingredients
+  total = ingredients[varied].kg.units + ingredients[against].kg.units
+  Pair {
+    batch,
+    varied,
+    against,
+    total,
+    first: with_weights(batch.recipe, varied, 0, against, total),
+    last: with_weights(batch.recipe, varied, total, against, 0),
+  }
+}
+
+// The recipe may be one that's refused.
+pub fn Pair.recipe_at(self, weight: Milligrams) -> Recipe {
+  require weight <= @total
+
+  with_weights(@batch.recipe, @varied, weight, @against, @total - weight)
+}
+
+// An ingredient at 0 kg is left out.
+fn with_weights(
+  take recipe: Recipe,
+  varied: Size,
+  varied_weight: Milligrams,
+  against: Size,
+  against_weight: Milligrams,
+) -> Recipe {
+  if varied_weight > 0 { recipe.ingredients[varied].kg = Number.units(varied_weight) }
+  if against_weight > 0 {
+    recipe.ingredients[against].kg = Number.units(against_weight)
+  }
+
+  if varied_weight == 0 {
+    _ = recipe.ingredients.remove(varied)
+  } else if against_weight == 0 {
+    _ = recipe.ingredients.remove(against)
+  }
+
+  recipe
+}
