@@ -186,18 +186,25 @@ pub fn share_percent(ingredients: [Ingredient], named: [Name], whole: Whole) -> 
       and share.denominator.value() == whole_weight(ingredients, whole)
   }
 
-  total = ingredients.sum(each => if whole is :without_water and each.is_plain_water() {
+  part = Integer.from_int(weight_of(ingredients, named))
+  Fraction.of(part.mul_int(100), Integer.from_int(weight_of_whole(ingredients, whole)))
+}
+
+// Returns the milligrams that a share is taken of.
+pub fn weight_of_whole(ingredients: [Ingredient], whole: Whole) -> Int {
+  proved require can_be_added_up(ingredients)
+
+  claim result == whole_weight(ingredients, whole)
+
+  ingredients.sum(each => if whole is :without_water and each.is_plain_water() {
     0
   } else {
     each.kg.units
   })
-
-  part = Integer.from_int(weight_of(ingredients, named))
-  Fraction.of(part.mul_int(100), Integer.from_int(total))
 }
 
 // Returns the milligrams of the ingredients that count as any of `named`.
-fn weight_of(ingredients: [Ingredient], named: [Name]) -> Int {
+pub fn weight_of(ingredients: [Ingredient], named: [Name]) -> Int {
   proved require can_be_added_up(ingredients)
 
   claim result == named_weight(ingredients, named)
