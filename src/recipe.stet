@@ -64,8 +64,8 @@ pub Recipe is Json
 const max_named_moisture = 96
 
 // The kcal that a kilogram of the cooked food's dry matter may have.
-const min_kcal = 1_000
-const max_kcal = 10_000
+pub const min_kcal = 1_000
+pub const max_kcal = 10_000
 
 pub type RecipeError =
   // The sum is none if it overflows.
