@@ -1,8 +1,9 @@
 // The library's entry point for finding the weights that get a label permitted.
 import ./labels { Label, LabelVerdict, Market, check_label }
 import ./pair { Pair }
+import ./reasons { Finding, Reason, reasons_for }
 import ./recipe { Amount, Batch, Ingredient, Kilograms, Number, RecipeError }
-import ./requirements { Requirement, requirements_of, where_met }
+import ./requirements { requirements_of, where_met }
 import ./span { Milligrams, Span }
 
 pub const default_step: Kilograms = 0.001
@@ -28,7 +29,7 @@ pub RequestError is Shown {
 // `varied` and `against` are positions in the recipe's ingredients, whose names may repeat.
 pub data Adjustment { varied: Size, against: Size, answer: Answer }
 
-pub type Answer = range(Range) | no_weight
+pub type Answer = range(Range) | no_weight(List<Reason>)
 
 pub data Range {
   least: Weights,
@@ -77,12 +78,15 @@ fn positions_to_vary(ingredients: [Ingredient], request: Request, against: Size)
 // Each requirement is met by one run of weights, so those that pass are where all the runs overlap.
 fn answer_for(pair: Pair, market: Market, label: Label, request: Request) -> Answer {
   step = request.step.units
-  var passing = Span { least: 0, most: pair.total }
-  for requirement in requirements_of(label, market, pair.batch.recipe.species) {
-    passing = passing.overlap(where_met(pair, requirement).in_steps_of(step))
-  }
+  findings = requirements_of(label, market, pair.batch.recipe.species).map(requirement => Finding {
+    requirement,
+    tried: where_met(pair, requirement).in_steps_of(step),
+  })
 
-  if passing.is_empty() { return :no_weight }
+  var passing = Span { least: 0, most: pair.total }
+  for finding in findings { passing = passing.overlap(finding.tried) }
+  if passing.is_empty() { return :no_weight(reasons_for(pair, step, findings)) }
+
   beyond = if request.vary is none { [] } else { tried_beyond(pair, market, label, passing, step) }
   :range(Range {
     least: weights_at(pair, passing.least),

@@ -2,6 +2,7 @@ import ./fixtures { batch_of, stew, with_water }
 import ./labels { NameClaim, NotListed }
 import ./life_stages { Limit, Profile }
 import ./naming { NamingRule }
+import ./nutrition { Cause }
 import ./recipe { Recipe }
 
 // Against the stew's rice, this is met by 60 to 80 kg of its chicken.
@@ -32,7 +33,7 @@ test "a range has the least and the most tried weights that pass" {
   found = range(stew(), for_puppies, 7)
   expect found.least == Weights { varied: 63, against: 37 }
   expect found.most == Weights { varied: 77, against: 23 }
-  expect answer(stew(), for_puppies, 50) is :no_weight
+  expect answer(stew(), for_puppies, 50) is :no_weight(_)
 }
 
 test "the weights beyond it are judged, if they're tried" {
@@ -84,4 +85,51 @@ test "a recipe of one ingredient has nothing to vary" {
 
 test "a label that can't be checked can't be adjusted for" {
   expect answer(stew(), Label { complete_for: :stage("kitten") }, 1) fails NotListed(:life_stage(_))
+}
+
+fn reasons(recipe: Recipe, label: Label, step: Kilograms) -> List<Reason> {
+  :no_weight(found) = answer(recipe, label, step) else panic("no weight passes")
+  found
+}
+
+test "two requirements clash if the step jumps over the weights that meet both" {
+  expect reasons(stew(), for_puppies, 50) == [
+    Reason {
+      requirement: :bound("puppy", calcium, :minimum(12)),
+      demand: :at_least(100),
+      gaps: [],
+    },
+    Reason { requirement: :bound("puppy", calcium, :maximum(20)), demand: :at_most(50), gaps: [] },
+  ]
+}
+
+test "being accepted is a requirement too" {
+  var recipe = stew()
+  recipe.cooking_losses.dry_matter = 50
+  expect reasons(recipe, chicken_dinner, 90).map(each => (each.requirement, each.demand))
+    == [(:present("chicken"), :at_least(90)), (:accepted, :at_most(0))]
+}
+
+test "an ingredient that's always absent is all that's said of the name, but not of the label" {
+  label = Label {
+    name: NameClaim { style: "dinner", named: ["beef", "rice", "chicken"] },
+    complete_for: :all_stages,
+  }
+
+  found = reasons(stew(), label, 101)
+  expect found.all(each => each.demand is :never_met)
+  expect found.map(each => each.requirement)
+    == [:present("beef"), :present("chicken"), :bound("puppy", calcium, :minimum(12))]
+}
+
+test "both sides of a limit name each unknown that a tried weight has" {
+  var recipe = stew()
+  for edit ingredient in recipe.ingredients { ingredient.nutrients["calcium"] = none }
+  recipe.cooking_losses.nutrients["calcium"] = none
+  (step, lacking): (Kilograms, List<Text>) =
+    each((100, ["chicken thigh", "brown rice"]), (101, ["brown rice"]))
+
+  causes: List<Cause> = [:unknown_in(lacking), :unknown_cooking_loss]
+  expect reasons(recipe, for_puppies, step).map(reason => reason.gaps.map(gap => gap.cause))
+    == [causes, causes]
 }

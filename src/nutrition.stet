@@ -52,6 +52,18 @@ pub fn known_total(recipe: Recipe, measure: Measure) -> Integer? {
   cooked_total(recipe, measure) catch _ { none }
 }
 
+// Lists all that keeps the cooked total from being stated, where `restate` stops at the first.
+pub fn gaps_in(recipe: Recipe, measure: Measure) -> List<Gap> {
+  var gaps = List<Gap>()
+  _ = unit_factor(recipe, measure) catch gap { gaps.push(gap) }
+  _ = mixed_total(recipe.ingredients, measure) catch gap { gaps.push(gap) }
+  if cooking_loss(recipe, measure) is none {
+    gaps.push(Gap { measure, cause: :unknown_cooking_loss })
+  }
+
+  gaps
+}
+
 // Returns the whole batch's content after cooking, times 10^24. That's a million for each of the
 // weight, the analysis, the share that's kept and the change of unit, so nothing is rounded.
 fn cooked_total(recipe: Recipe, measure: Measure) -> Integer {

@@ -1,0 +1,48 @@
+// Says why no tried weight of a pair gets a label permitted.
+import ./nutrition { Gap, gaps_in }
+import ./pair { Pair }
+import ./recipe { Amount, Number }
+import ./requirements { Requirement }
+import ./span { Span }
+
+// `tried` runs from the least tried weight that meets the requirement to the greatest.
+pub data Finding { requirement: Requirement, tried: Span }
+
+pub data Reason {
+  requirement: Requirement,
+  demand: Demand,
+  gaps: List<Gap>,  // What the requirement needs, and some tried weight leaves unknown.
+}
+
+// What a requirement asks of the varied ingredient. Each weight is a tried one that meets it.
+pub type Demand = never_met | at_least(Amount) | at_most(Amount)
+
+// Lists the requirements that no tried weight meets, or if there are none, two that clash.
+pub fn reasons_for(pair: Pair, step: Int, findings: [Finding]) -> List<Reason> {
+  unmet = findings.filter(each => each.tried.is_empty())
+  if not unmet.is_empty() {
+    // While a named ingredient is always absent, its share and its order say nothing more.
+    is_absent = unmet.any(each => each.requirement is :present(_))
+    return unmet
+      .filter(each => not (is_absent and each.requirement is :share(..) | :order(..)))
+      .map(each => reason(pair, step, each.requirement, :never_met))
+  }
+
+  needs_most = findings.max_by(each => each.tried.least) else panic("something isn't met")
+  allows_least = findings.min_by(each => each.tried.most) else panic("something isn't met")
+  [
+    reason(pair, step, needs_most.requirement, :at_least(Number.units(needs_most.tried.least))),
+    reason(pair, step, allows_least.requirement, :at_most(Number.units(allows_least.tried.most))),
+  ]
+}
+
+fn reason(pair: Pair, step: Int, requirement: Requirement, demand: Demand) -> Reason {
+  var gaps = List<Gap>()
+  if requirement is :bound(_, limit, _) {
+    // If only 0 kg is tried, the varied ingredient is never there to lack a value.
+    recipe = if step > pair.total { pair.first } else { pair.batch.recipe }
+    gaps = gaps_in(recipe, limit.measure()) + gaps_in(recipe, limit.per)
+  }
+
+  Reason { requirement, demand, gaps }
+}
