@@ -3,15 +3,18 @@ import cli
 import io
 import json { Json }
 import system
+import ./adjustments { Request, RequestError, default_step }
 import ./labels { Label, Market, NameClaim }
 import ./naming { Named }
-import ./recipe { Batch, Name, Recipe }
+import ./recipe { Batch, Kilograms, Name, Recipe }
 import ./report
 
 // Decides which names and life stages a pet food's label may claim.
 type Command =
   | report(recipe: cli.File, market: cli.File)  // list the claims that are permitted and blocked
   | label(recipe: cli.File, market: cli.File, LabelOptions)  // decide on one label
+  // find the weights that get a label permitted
+  | adjust(recipe: cli.File, market: cli.File, AdjustOptions, LabelOptions)
 
 Command is cli.Cli
 
@@ -54,6 +57,22 @@ fn LabelOptions.label(self) -> Label {
   if @stage is some(stage) { label.complete_for = :stage(stage) }
   if @all_stages { label.complete_for = :all_stages }
   label
+}
+
+data AdjustOptions {
+  against: Text,                   // the ingredient that makes up the difference
+  vary: Text?,                     // the ingredient to vary, or else each other one in turn
+  step: Kilograms = default_step,  // try each multiple of this weight
+}
+
+AdjustOptions is cli.Cli {
+  against as "--against INGREDIENT"
+  vary as "--vary INGREDIENT"
+  step as "--step KG"
+}
+
+fn AdjustOptions.request(self) -> Request {
+  Request { against: @against, vary: @vary, step: @step }
 }
 
 table Exit    | code: u8 {
@@ -119,10 +138,23 @@ fn run_label(recipe_path: Path, market_path: Path, label: Label) -> Exit {
   if verdict.is_permitted() { :ok } else { :blocked }
 }
 
+fn run_adjust(recipe_path: Path, market_path: Path, label: Label, request: Request) -> Exit {
+  batch = read_batch(recipe_path)
+  market = read_json<Market>(market_path)
+  found = adjustments.adjust(batch, market, label, request) catch e {
+    fail bad_input(if e is RequestError(_) { recipe_path } else { market_path }, "{e}")
+  }
+
+  print(report.adjustments_text(batch, found))
+  if found.any(each => each.answer is :range(_)) { :ok } else { :blocked }
+}
+
 fn run(command: Command) -> Exit {
   match command {
     :report(recipe, market) => run_report(recipe.path(), market.path())
     :label(recipe, market, options) => run_label(recipe.path(), market.path(), options.label())
+    :adjust(recipe, market, adjusting, options) =>
+      run_adjust(recipe.path(), market.path(), options.label(), adjusting.request())
   }
 }
 

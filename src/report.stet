@@ -1,11 +1,14 @@
 // Words the library's verdicts for people to read.
 import printf
 import unicode
+import ./adjustments { Adjustment, Trial }
 import ./labels { Assessment, LabelVerdict }
-import ./life_stages { NutrientBlocker, StageVerdict, StageVerdicts }
-import ./naming { NameBlocker, NameVerdict, in_words }
+import ./life_stages { Limit, NutrientBlocker, StageVerdict, StageVerdicts }
+import ./naming { NameBlocker, NameVerdict, Whole, in_words }
 import ./nutrition { Gap, Measure, cooked_yield, restate }
+import ./reasons { Reason }
 import ./recipe { Batch, number_text }
+import ./requirements { Requirement }
 
 pub fn assessment_text(batch: Batch, assessment: Assessment) -> Text {
   stages = assessment.life_stages
@@ -128,7 +131,7 @@ fn blocking_stage_reason(stage: StageVerdict) -> Text {
 // A value is rounded away from the bound that it misses, so that it never looks as if it met it.
 fn nutrient_reason(blocker: NutrientBlocker) -> Text {
   limit = blocker.limit
-  unit = "{limit.unit.symbol} per {measure_amount(limit.per)}"
+  unit = limit_unit(limit)
   match blocker.problem {
     :below_min(found, min) =>
       "{limit.nutrient} is {found.text(:floor)} {unit}, below the minimum of {number_text(min)}"
@@ -137,6 +140,8 @@ fn nutrient_reason(blocker: NutrientBlocker) -> Text {
     :unproven(gap) => "{limit.nutrient} can't be stated in {unit}: {gap_reason(gap)}"
   }
 }
+
+fn limit_unit(limit: Limit) -> Text { "{limit.unit.symbol} per {measure_amount(limit.per)}" }
 
 fn gap_reason(gap: Gap) -> Text {
   name = measure_name(gap.measure)
@@ -165,14 +170,71 @@ fn name_reason(blocker: NameBlocker) -> Text {
   match blocker {
     :absent(name) => "no ingredient counts as {name}"
     :too_little(named, whole, found, min) => {
-      of = match whole {
-        :without_water => "without water"
-        :with_water => "with water"
-      }
-
+      of = whole_text(whole)
       needed = min.text().without_trailing_zeros()
       "the share of {in_words(named)} is {found.text(:floor)}% {of}, below the minimum of {needed}%"
     }
     :out_of_order(lighter, heavier) => "{lighter} is named before {heavier}, but weighs less"
+  }
+}
+
+table whole_text(whole: Whole) -> Str {
+  :without_water => "without water"
+  :with_water    => "with water"
+}
+
+pub fn adjustments_text(batch: Batch, adjustments: [Adjustment]) -> Text {
+  adjustments.map(each => adjustment_text(batch, each)).join("")
+}
+
+fn adjustment_text(batch: Batch, adjustment: Adjustment) -> Text {
+  varied = batch.recipe.ingredients[adjustment.varied].name
+  against = batch.recipe.ingredients[adjustment.against].name
+  match adjustment.answer {
+    :range(range) => {
+      weights = "{number_text(range.least.varied)} to {number_text(range.most.varied)} kg"
+      rest = "{number_text(range.least.against)} to {number_text(range.most.against)} kg"
+      line("{varied}: {weights}, with {rest} of {against}") + range.beyond.map(trial_text).join("")
+    }
+    :no_weight(reasons) => line("{varied}: no weight passes")
+      + reasons.map(reason => "  - " + line(no_weight_reason(reason))).join("")
+  }
+}
+
+fn trial_text(trial: Trial) -> Text {
+  line("At {number_text(trial.kg)} kg:") + match trial.outcome {
+    :judged(verdict) => label_text(verdict)
+    :refused(error) => line("The recipe is refused: {error}")
+  }
+}
+
+fn no_weight_reason(reason: Reason) -> Text {
+  demand = match reason.demand {
+    :never_met => "is met by no tried weight"
+    :at_least(kg) => "needs at least {number_text(kg)} kg"
+    :at_most(kg) => "allows at most {number_text(kg)} kg"
+  }
+
+  text = "{requirement_text(reason.requirement)} {demand}"
+  if reason.gaps.is_empty() { text } else { "{text} ({reason.gaps.map(gap_reason).join("; ")})" }
+}
+
+fn requirement_text(requirement: Requirement) -> Text {
+  match requirement {
+    :accepted => "the requirement that the recipe is accepted"
+    :present(name) => "the requirement that an ingredient counts as {name}"
+    :share(named, whole, min) => {
+      needed = min.text().without_trailing_zeros()
+      "the {needed}% minimum share of {in_words(named)} {whole_text(whole)}"
+    }
+    :order(first, next) => "the requirement that {first} weighs no less than {next}"
+    :bound(life_stage, limit, bound) => {
+      (side, amount) = match bound {
+        :minimum(min) => ("minimum", min)
+        :maximum(max) => ("maximum", max)
+      }
+
+      "the {life_stage} {side} for {limit.nutrient} of {number_text(amount)} {limit_unit(limit)}"
+    }
   }
 }

@@ -105,9 +105,10 @@ fn where_accepted(pair: Pair) -> Span {
   var span = where_positive(pair, dry_kg)
     .overlap(where_not_known_below(pair, kcal, times(min_kcal, dry_kg)))
     .overlap(where_not_known_below(pair, times(max_kcal, dry_kg), kcal))
+  dry_grams = times(1_000, dry_kg)
   for nutrient, _ in pair.batch.recipe.units {
     grams = times(1, :cooked(:nutrient(nutrient, :g)))
-    span = span.overlap(where_not_known_below(pair, times(1_000, dry_kg), grams))
+    span = span.overlap(where_not_known_below(pair, dry_grams, grams))
   }
 
   span

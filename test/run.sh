@@ -31,6 +31,8 @@ if [ -w /dev/full ]; then
   expect_exit 3 to_full_disk "$PROGRAM" label "$sample/recipe.json" "$sample/market.json" \
     --stage puppy
   grep -q 'the output is incomplete' err
+  expect_exit 3 to_full_disk "$PROGRAM" adjust "$sample/recipe.json" "$sample/market.json" \
+    --stage puppy --against water
 fi
 
 expect_exit 0 "$PROGRAM" --help
