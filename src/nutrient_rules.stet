@@ -115,7 +115,7 @@ pub spec fn brings(ingredient: Ingredient, measure: Measure) -> Int {
 }
 
 // This and the next two are in millionths.
-spec fn stated_per_kg(ingredient: Ingredient, measure: Measure) -> Int? {
+pub spec fn stated_per_kg(ingredient: Ingredient, measure: Measure) -> Int? {
   match measure {
     :dry_weight => 1_000_000 - ingredient.moisture.units
     :energy => if ingredient.kcal is some(kcal) { kcal.units } else { none }
@@ -127,7 +127,7 @@ spec fn stated_per_kg(ingredient: Ingredient, measure: Measure) -> Int? {
   }
 }
 
-spec fn stated_loss(recipe: Recipe, measure: Measure) -> Int? {
+pub spec fn stated_loss(recipe: Recipe, measure: Measure) -> Int? {
   losses = recipe.cooking_losses
   match measure {
     :dry_weight => losses.dry_matter.units
@@ -141,7 +141,7 @@ spec fn stated_loss(recipe: Recipe, measure: Measure) -> Int? {
 }
 
 // One of the analyses' unit, in the measure's unit.
-spec fn conversion(recipe: Recipe, measure: Measure) -> Int? {
+pub spec fn conversion(recipe: Recipe, measure: Measure) -> Int? {
   match measure {
     :dry_weight => 1_000_000
     :energy => 1_000

@@ -1,5 +1,7 @@
 // Two ingredients of a recipe that trade weight, while their total and everything else stay the
 // same. A weight here is always the varied ingredient's.
+import ./adjust_rules { is_pair, pair_total, reweighed }
+import ./name_rules { weight_with_water }
 import ./recipe { Batch, Ingredient, Number, Recipe }
 import ./span { Milligrams }
 
@@ -11,10 +13,22 @@ pub type Pair {
   pub readonly first: Recipe,  // At a weight of 0, which leaves out the varied ingredient.
   pub readonly last: Recipe,   // At the total, which leaves out the other.
 }
+  claim is_pair(@batch.recipe, @varied, @against)
+    and @total == pair_total(@batch.recipe, @varied, @against)
+    and identical(@first, reweighed(@batch.recipe, @varied, @against, 0))
+    and identical(@last, reweighed(@batch.recipe, @varied, @against, @total))
+
+pub spec fn Pair.at(self, weight: Int) -> Recipe {
+  require 0 <= weight <= @total
+
+  reweighed(@batch.recipe, @varied, @against, weight)
+}
 
 pub fn Pair.new(batch: Batch, varied: Size, against: Size) -> Pair {
   require varied < batch.recipe.ingredients.size and against < batch.recipe.ingredients.size
   require varied != against
+
+  claim identical(result.batch, batch) and result.varied == varied and result.against == against
 
   ingredients = batch.recipe.ingredients
   total = ingredients[varied].kg.units + ingredients[against].kg.units
@@ -32,7 +46,15 @@ pub fn Pair.new(batch: Batch, varied: Size, against: Size) -> Pair {
 pub fn Pair.recipe_at(self, weight: Milligrams) -> Recipe {
   require weight <= @total
 
+  claim identical(result, @at(weight))
+
   with_weights(@batch.recipe, @varied, weight, @against, @total - weight)
+}
+
+pub proof fn the_weights_still_add_up(pair: Pair, weight: Int) {
+  require 0 <= weight <= pair.total
+
+  claim weight_with_water(pair.at(weight).ingredients) == pair.batch.recipe.batch_kg.units
 }
 
 // An ingredient at 0 kg is left out.
@@ -43,6 +65,11 @@ fn with_weights(
   against: Size,
   against_weight: Milligrams,
 ) -> Recipe {
+  proved require is_pair(recipe, varied, against)
+    and varied_weight + against_weight == pair_total(recipe, varied, against)
+
+  claim identical(result, reweighed(old recipe, varied, against, varied_weight))
+
   if varied_weight > 0 { recipe.ingredients[varied].kg = Number.units(varied_weight) }
   if against_weight > 0 {
     recipe.ingredients[against].kg = Number.units(against_weight)
