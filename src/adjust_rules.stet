@@ -1,7 +1,15 @@
 // What it means for a weight to be tried and to pass, in exact arithmetic. The claims on the code
 // refer to these definitions, which deliberately share no helper with it. A weight is the varied
 // ingredient's, in milligrams.
-import ./recipe { Ingredient, Number, Recipe }
+import ./labels { Label, Market, covers, has_name, has_stage }
+import ./life_stages { Limit, Profile }
+import ./name_rules { is_at_least, named_weight, whole_weight }
+import ./naming { NamingRule }
+import ./nutrient_rules { content, is_known }
+import ./nutrition { Measure }
+import ./recipe { Ingredient, Name, Number, Recipe }
+import ./recipe_rules { is_acceptable }
+import ./requirements { Bound, Requirement }
 
 pub spec fn is_pair(recipe: Recipe, varied: Int, against: Int) -> Bool {
   0 <= varied < recipe.ingredients.size
@@ -36,4 +44,75 @@ pub spec fn weighing(ingredients: [Ingredient], at: Int, weight: Int) -> [Ingred
   require 0 <= at < ingredients.size and 0 < weight <= Int.max_value()
 
   ingredients.with_item_at(at, Ingredient { ..ingredients[at], kg: Number.units(weight) })
+}
+
+// The recipe is accepted, and all that the label claims is true of it.
+pub spec fn passes(recipe: Recipe, market: Market, label: Label) -> Bool {
+  is_acceptable(recipe)
+    and (if label.name is some(wanted) { has_name(recipe, market, wanted) } else { true })
+    and (if label.complete_for is some(wanted) { has_stage(recipe, market, wanted) } else { true })
+}
+
+pub spec fn satisfies(recipe: Recipe, requirement: Requirement) -> Bool {
+  ingredients = recipe.ingredients
+  match requirement {
+    :accepted => is_acceptable(recipe)
+    :present(name) => named_weight(ingredients, [name]) > 0
+    :share(named, whole, min) =>
+      is_at_least(named_weight(ingredients, named), whole_weight(ingredients, whole), min)
+    :order(first, next) => named_weight(ingredients, [first]) >= named_weight(ingredients, [next])
+    :bound(_, limit, bound) => meets_bound(recipe, limit, bound)
+  }
+}
+
+pub spec fn meets_bound(recipe: Recipe, limit: Limit, bound: Bound) -> Bool {
+  nutrient = Measure.nutrient(limit.nutrient, limit.unit)
+  amount = content(recipe, nutrient)
+  base = content(recipe, limit.per)
+  is_known(recipe, nutrient) and is_known(recipe, limit.per) and base > 0 and match bound {
+    :minimum(min) => amount * 1_000_000 >= min.units * base
+    :maximum(max) => amount * 1_000_000 <= max.units * base
+  }
+}
+
+// The requirement is one of the label's, for a recipe of this species.
+pub spec fn asks_for(
+  label: Label,
+  market: Market,
+  recipe: Recipe,
+  requirement: Requirement,
+) -> Bool {
+  match requirement {
+    :accepted => true
+    :present(_) | :share(..) | :order(..) => label.name is some(wanted)
+      and market.naming_rules.first_where(rule => rule.style == wanted.style) is some(rule)
+      and name_asks_for(rule, wanted.named, requirement)
+    :bound(..) => label.complete_for is some(wanted) and any profile in market.profiles {
+      covers(wanted, recipe, profile) and stage_asks_for(profile, requirement)
+    }
+  }
+}
+
+pub spec fn name_asks_for(rule: NamingRule, named: [Name], requirement: Requirement) -> Bool {
+  match requirement {
+    :present(name) => named.has(name)
+    :share(part, :with_water, min) => part == named and min == rule.min_share_with_water
+    :share(part, :without_water, min) => if named.size == 1 {
+      part == named and min.units == max(rule.min_share.units, rule.min_share_each.units)
+    } else {
+      (part == named and min == rule.min_share)
+        or (part.size == 1 and named.has(part[0]) and min == rule.min_share_each)
+    }
+    :order(first, next) => rule.heaviest_first
+      and any at in 1..named.size { named[at - 1] == first and named[at] == next }
+    :accepted | :bound(..) => false
+  }
+}
+
+pub spec fn stage_asks_for(profile: Profile, requirement: Requirement) -> Bool {
+  :bound(life_stage, limit, bound) = requirement else return false
+  life_stage == profile.life_stage and profile.limits.has(limit) and match bound {
+    :minimum(min) => limit.min == min
+    :maximum(max) => limit.max == max
+  }
 }

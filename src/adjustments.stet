@@ -78,7 +78,7 @@ fn positions_to_vary(ingredients: [Ingredient], request: Request, against: Size)
 // Each requirement is met by one run of weights, so those that pass are where all the runs overlap.
 fn answer_for(pair: Pair, market: Market, label: Label, request: Request) -> Answer {
   step = request.step.units
-  findings = requirements_of(label, market, pair.batch.recipe.species).map(requirement => Finding {
+  findings = requirements_of(label, market, pair.batch.recipe).map(requirement => Finding {
     requirement,
     tried: where_met(pair, requirement).in_steps_of(step),
   })

@@ -150,7 +150,7 @@ pub fn LabelVerdict.is_permitted(self) -> Bool {
   (@name?.is_permitted() else true) and @stages.all(each => each.is_permitted())
 }
 
-spec fn covers(wanted: StageClaim, recipe: Recipe, profile: Profile) -> Bool {
+pub spec fn covers(wanted: StageClaim, recipe: Recipe, profile: Profile) -> Bool {
   profile.species == recipe.species and match wanted {
     :stage(life_stage) => profile.life_stage == life_stage
     :all_stages => true
@@ -161,7 +161,7 @@ spec fn lists_stage(market: Market, recipe: Recipe, wanted: StageClaim) -> Bool 
   any profile in market.profiles { covers(wanted, recipe, profile) }
 }
 
-spec fn has_stage(recipe: Recipe, market: Market, wanted: StageClaim) -> Bool {
+pub spec fn has_stage(recipe: Recipe, market: Market, wanted: StageClaim) -> Bool {
   every profile in market.profiles {
     if covers(wanted, recipe, profile) { is_complete(recipe, profile) }
   }
@@ -183,11 +183,11 @@ spec fn tries_every_rule(market: Market, name: Name, verdicts: [NameVerdict]) ->
   }
 }
 
-spec fn lists_style(market: Market, wanted: NameClaim) -> Bool {
+pub spec fn lists_style(market: Market, wanted: NameClaim) -> Bool {
   any rule in market.naming_rules { rule.style == wanted.style }
 }
 
-spec fn has_name(recipe: Recipe, market: Market, wanted: NameClaim) -> Bool {
+pub spec fn has_name(recipe: Recipe, market: Market, wanted: NameClaim) -> Bool {
   market.naming_rules.first_where(rule => rule.style == wanted.style) is some(rule)
     and earns_name(recipe.ingredients, rule, wanted.named)
 }

@@ -18,7 +18,7 @@ pub spec fn is_possible_once_cooked(recipe: Recipe) -> Bool {
 }
 
 // Energy is counted in thousands of kcal, so this is 1,000 to 10,000 kcal per kg dry weight.
-spec fn has_energy_in_range(recipe: Recipe) -> Bool {
+pub spec fn has_energy_in_range(recipe: Recipe) -> Bool {
   dry_kg = content(recipe, :dry_weight)
   not is_known(recipe, :energy) or dry_kg <= content(recipe, :energy) <= 10 * dry_kg
 }

@@ -1,11 +1,22 @@
 // Splits a label into the separate things that it asks of a recipe, and finds the weights of a pair
 // that meet each one.
-import ./comparisons { Quantity, times, where_at_least, where_not_known_below }
-import ./labels { Label, Market, NotListed, StageClaim }
+part requirement_proofs
+
+import ./adjust_rules { asks_for, name_asks_for, passes, satisfies, stage_asks_for }
+import ./comparisons {
+  Quantity, amount_of, is_stated, times, where_at_least, where_not_known_below,
+}
+import ./labels { Label, Market, NotListed, StageClaim, lists_style }
+import ./name_rules { earns_name }
+import ./nutrient_rules { is_complete, meets }
+import ./recipe_rules {
+  fits_in_cooked_dry_matter, has_energy_in_range, has_possible_analysis, is_acceptable,
+  is_possible_once_cooked, spells_each_thing_one_way,
+}
 import ./life_stages { Limit, Profile }
 import ./naming { Named, NamingRule, Whole }
-import ./pair { Pair }
-import ./recipe { Amount, Name, Percent, max_kcal, million, min_kcal }
+import ./pair { Pair, the_weights_still_add_up }
+import ./recipe { Amount, Name, Percent, Recipe, max_kcal, million, min_kcal }
 import ./span { Span }
 
 pub type Requirement =
@@ -19,7 +30,14 @@ pub type Requirement =
 pub type Bound = minimum(Amount) | maximum(Amount)
 
 // A label is permitted exactly if all of these are met.
-pub fn requirements_of(label: Label, market: Market, species: Name) -> List<Requirement> {
+pub fn requirements_of(label: Label, market: Market, recipe: Recipe) -> List<Requirement> {
+  claim succeeds == if label.name is some(wanted) { lists_style(market, wanted) } else { true }
+  claim if succeeds {
+    every requirement: Requirement {
+      result.has(requirement) == asks_for(label, market, recipe, requirement)
+    }
+  }
+
   var requirements: List<Requirement> = [:accepted]
   if label.name is some(wanted) {
     rule = market.naming_rules.first_where(each => each.style == wanted.style)
@@ -29,7 +47,9 @@ pub fn requirements_of(label: Label, market: Market, species: Name) -> List<Requ
 
   if label.complete_for is some(wanted) {
     for profile in market.profiles {
-      if is_claimed(profile, wanted, species) { requirements.append(stage_requirements(profile)) }
+      if is_claimed(profile, wanted, recipe.species) {
+        requirements.append(stage_requirements(profile))
+      }
     }
   }
 
@@ -41,6 +61,10 @@ fn is_claimed(profile: Profile, wanted: StageClaim, species: Name) -> Bool {
 }
 
 fn name_requirements(rule: NamingRule, named: Named) -> List<Requirement> {
+  claim every requirement: Requirement {
+    result.has(requirement) == name_asks_for(rule, named, requirement)
+  }
+
   var requirements = named.map(name => Requirement.present(name))
 
   // For one ingredient these are the same share, so it only has to reach the higher minimum.
@@ -48,20 +72,41 @@ fn name_requirements(rule: NamingRule, named: Named) -> List<Requirement> {
     requirements.push(:share(named, :without_water, max(rule.min_share, rule.min_share_each)))
   } else {
     requirements.push(:share(named, :without_water, rule.min_share))
-    for name in named {
-      requirements.push(:share([name], :without_water, rule.min_share_each))
-    }
+    requirements.append(each_share(named, rule.min_share_each))
   }
 
   requirements.push(:share(named, :with_water, rule.min_share_with_water))
-  if rule.heaviest_first {
-    for at in 1..named.size { requirements.push(:order(named[at - 1], named[at])) }
-  }
-
+  if rule.heaviest_first { requirements.append(order_requirements(named)) }
   requirements
 }
 
+fn each_share(named: Named, min: Percent) -> List<Requirement> {
+  claim every requirement: Requirement {
+    result.has(requirement)
+      == (requirement is :share(part, :without_water, needed)
+        and part.size == 1
+        and named.has(part[0])
+        and needed == min)
+  }
+
+  named.map(name => Requirement.share([name], :without_water, min))
+}
+
+fn order_requirements(named: Named) -> List<Requirement> {
+  claim every requirement: Requirement {
+    result.has(requirement)
+      == (requirement is :order(first, next)
+        and any at in 1..named.size { named[at - 1] == first and named[at] == next })
+  }
+
+  List.filled_by(named.size - 1, at => Requirement.order(named[at], named[at + 1]))
+}
+
 fn stage_requirements(profile: Profile) -> List<Requirement> {
+  claim every requirement: Requirement {
+    result.has(requirement) == stage_asks_for(profile, requirement)
+  }
+
   var requirements = List<Requirement>()
   stage = profile.life_stage
   for limit in profile.limits {
@@ -74,6 +119,11 @@ fn stage_requirements(profile: Profile) -> List<Requirement> {
 
 // The requirement is judged alone, even at a weight where the recipe would be refused.
 pub fn where_met(pair: Pair, requirement: Requirement) -> Span {
+  claim result.most <= pair.total
+  claim every weight in 0..=pair.total {
+    result.has(weight) == satisfies(pair.at(weight), requirement)
+  }
+
   match requirement {
     :accepted => where_accepted(pair)
     :present(name) => where_positive(pair, :named([name]))
@@ -86,6 +136,12 @@ pub fn where_met(pair: Pair, requirement: Requirement) -> Span {
 }
 
 fn where_positive(pair: Pair, quantity: Quantity) -> Span {
+  claim result.most <= pair.total
+  claim every weight in 0..=pair.total {
+    result.has(weight)
+      == (is_stated(pair.at(weight), quantity) and amount_of(pair.at(weight), quantity) > 0)
+  }
+
   where_at_least(pair, times(1, quantity), times(1, :one))
 }
 
@@ -100,16 +156,43 @@ fn where_within(pair: Pair, limit: Limit, bound: Bound) -> Span {
 // Moving weight can only get an accepted recipe refused for its cooked food, so these are the
 // checks of `check_cooked_food` in recipe.stet.
 fn where_accepted(pair: Pair) -> Span {
-  dry_kg = Quantity.cooked(:dry_weight)
-  kcal = times(1_000, :cooked(:energy))
-  var span = where_positive(pair, dry_kg)
-    .overlap(where_not_known_below(pair, kcal, times(min_kcal, dry_kg)))
-    .overlap(where_not_known_below(pair, times(max_kcal, dry_kg), kcal))
-  dry_grams = times(1_000, dry_kg)
-  for nutrient, _ in pair.batch.recipe.units {
-    grams = times(1, :cooked(:nutrient(nutrient, :g)))
-    span = span.overlap(where_not_known_below(pair, dry_grams, grams))
+  claim result.most <= pair.total
+  claim every weight in 0..=pair.total { result.has(weight) == is_acceptable(pair.at(weight)) } by {
+    only_cooking_can_refuse(pair, weight)
   }
 
+  where_positive(pair, :cooked(:dry_weight))
+    .overlap(where_energy_is_in_range(pair))
+    .overlap(where_every_nutrient_fits(pair))
+}
+
+fn where_energy_is_in_range(pair: Pair) -> Span {
+  claim every weight in 0..=pair.total {
+    result.has(weight) == has_energy_in_range(pair.at(weight))
+  }
+
+  kcal = times(1_000, :cooked(:energy))
+  where_not_known_below(pair, kcal, times(min_kcal, :cooked(:dry_weight)))
+    .overlap(where_not_known_below(pair, times(max_kcal, :cooked(:dry_weight)), kcal))
+}
+
+fn where_every_nutrient_fits(pair: Pair) -> Span {
+  claim every weight in 0..=pair.total {
+    result.has(weight) == every nutrient, _ in pair.batch.recipe.units {
+      fits_in_cooked_dry_matter(pair.at(weight), nutrient)
+    }
+  }
+
+  var span = Span { least: 0, most: pair.total }
+  for nutrient, _ in pair.batch.recipe.units { span = span.overlap(where_fits(pair, nutrient)) }
   span
+}
+
+fn where_fits(pair: Pair, nutrient: Name) -> Span {
+  claim every weight in 0..=pair.total {
+    result.has(weight) == fits_in_cooked_dry_matter(pair.at(weight), nutrient)
+  }
+
+  grams = times(1, :cooked(:nutrient(nutrient, :g)))
+  where_not_known_below(pair, times(1_000, :cooked(:dry_weight)), grams)
 }

@@ -1,6 +1,5 @@
 import ./fixtures { batch_of, stew, with_water }
 import ./labels { NameClaim }
-import ./recipe { Recipe }
 
 const calcium = Limit { nutrient: "calcium", unit: :g, per: :dry_weight, min: 12, max: 20 }
 
@@ -24,13 +23,13 @@ fn market() -> Market {
 }
 
 test "each side of a limit is a requirement, for just the life stages that are claimed" {
-  expect requirements_of(Label { complete_for: :stage("puppy") }, market(), "dog")
+  expect requirements_of(Label { complete_for: :stage("puppy") }, market(), stew())
     == [:accepted, :bound("puppy", calcium, :minimum(12)), :bound("puppy", calcium, :maximum(20))]
-  expect requirements_of(Label { complete_for: :all_stages }, market(), "dog").size == 4
+  expect requirements_of(Label { complete_for: :all_stages }, market(), stew()).size == 4
 }
 
 fn dinner(named: Named) -> List<Requirement> {
-  requirements_of(Label { name: NameClaim { style: "dinner", named } }, market(), "dog")
+  requirements_of(Label { name: NameClaim { style: "dinner", named } }, market(), stew())
 }
 
 test "a name needs each ingredient, each share and each pair of neighbours in order" {

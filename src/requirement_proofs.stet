@@ -1,0 +1,97 @@
+// Proves that a label's requirements, with a recipe's checks among them, leave nothing out.
+part of requirements
+
+proof fn only_cooking_can_refuse(pair: Pair, weight: Int) {
+  require 0 <= weight <= pair.total
+
+  claim is_acceptable(pair.at(weight)) == is_possible_once_cooked(pair.at(weight))
+
+  the_weights_still_add_up(pair, weight)
+  prove every each in pair.at(weight).ingredients {
+    has_possible_analysis(each, pair.batch.recipe.units)
+  }
+
+  prove spells_each_thing_one_way(pair.at(weight).ingredients)
+}
+
+// A label is permitted exactly if each of its requirements is met.
+pub proof fn requirements_decide(label: Label, market: Market, recipe: Recipe) {
+  require if label.name is some(wanted) { lists_style(market, wanted) } else { true }
+
+  claim passes(recipe, market, label) == every requirement: Requirement {
+    if asks_for(label, market, recipe, requirement) { satisfies(recipe, requirement) }
+  }
+
+  prove asks_for(label, market, recipe, :accepted)
+    and satisfies(recipe, :accepted) == is_acceptable(recipe)
+
+  if label.name is some(wanted)
+      and market.naming_rules.first_where(rule => rule.style == wanted.style) is some(rule) {
+    requirements_decide_a_name(rule, wanted.named, recipe)
+  }
+
+  prove every profile in market.profiles {
+    is_complete(recipe, profile) == every requirement: Requirement {
+      if stage_asks_for(profile, requirement) { satisfies(recipe, requirement) }
+    }
+  } by {
+    requirements_decide_a_stage(profile, recipe)
+  }
+}
+
+proof fn requirements_decide_a_name(rule: NamingRule, named: Named, recipe: Recipe) {
+  claim earns_name(recipe.ingredients, rule, named) == every requirement: Requirement {
+    if name_asks_for(rule, named, requirement) { satisfies(recipe, requirement) }
+  }
+
+  spec all_met = every requirement: Requirement {
+    if name_asks_for(rule, named, requirement) { satisfies(recipe, requirement) }
+  }
+
+  if all_met {
+    prove every name in named { satisfies(recipe, :present(name)) }
+    prove satisfies(recipe, :share(named, :with_water, rule.min_share_with_water))
+    prove every at in 1..named.size {
+      if rule.heaviest_first { satisfies(recipe, :order(named[at - 1], named[at])) }
+    }
+
+    if named.size == 1 {
+      prove satisfies(
+        recipe,
+        :share(
+          named,
+          :without_water,
+          if rule.min_share > rule.min_share_each { rule.min_share } else { rule.min_share_each },
+        ),
+      )
+      prove named == [named[0]]
+    } else {
+      prove satisfies(recipe, :share(named, :without_water, rule.min_share))
+      prove every name in named {
+        satisfies(recipe, :share([name], :without_water, rule.min_share_each))
+      }
+    }
+  }
+}
+
+proof fn requirements_decide_a_stage(profile: Profile, recipe: Recipe) {
+  claim is_complete(recipe, profile) == every requirement: Requirement {
+    if stage_asks_for(profile, requirement) { satisfies(recipe, requirement) }
+  }
+
+  spec all_met = every requirement: Requirement {
+    if stage_asks_for(profile, requirement) { satisfies(recipe, requirement) }
+  }
+
+  if all_met {
+    prove every limit in profile.limits { meets(recipe, limit) } by {
+      if limit.min is some(min) {
+        prove satisfies(recipe, :bound(profile.life_stage, limit, :minimum(min)))
+      }
+
+      if limit.max is some(max) {
+        prove satisfies(recipe, :bound(profile.life_stage, limit, :maximum(max)))
+      }
+    }
+  }
+}
