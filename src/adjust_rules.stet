@@ -1,6 +1,7 @@
 // What it means for a weight to be tried and to pass, in exact arithmetic. The claims on the code
 // refer to these definitions, which deliberately share no helper with it. A weight is the varied
 // ingredient's, in milligrams.
+import ./adjustments { Answer, Weights }
 import ./labels { Label, Market, covers, has_name, has_stage }
 import ./life_stages { Limit, Profile }
 import ./name_rules { is_at_least, named_weight, whole_weight }
@@ -115,4 +116,46 @@ pub spec fn stage_asks_for(profile: Profile, requirement: Requirement) -> Bool {
     :minimum(min) => limit.min == min
     :maximum(max) => limit.max == max
   }
+}
+
+// One ingredient is varied against another, in steps of this many milligrams.
+pub spec data Sweep { recipe: Recipe, varied: Int, against: Int, step: Int }
+
+pub spec fn Sweep.tries(self, weight: Int) -> Bool {
+  is_pair(@recipe, @varied, @against)
+    and 0 <= weight <= pair_total(@recipe, @varied, @against)
+    and @step > 0
+    and weight % @step == 0
+}
+
+pub spec fn Sweep.at(self, weight: Int) -> Recipe {
+  require @tries(weight)
+
+  reweighed(@recipe, @varied, @against, weight)
+}
+
+// A tried weight passes exactly if it's in the answer's range.
+pub spec fn has_right_weights(sweep: Sweep, market: Market, label: Label, answer: Answer) -> Bool {
+  (every weight: Int {
+    if sweep.tries(weight) {
+      passes(sweep.at(weight), market, label) == is_in_range(answer, weight)
+    }
+  })
+    and (if answer is :range(range) {
+      range.least.varied <= range.most.varied
+        and is_tried(sweep, range.least)
+        and is_tried(sweep, range.most)
+    } else {
+      true
+    })
+}
+
+pub spec fn is_in_range(answer: Answer, weight: Int) -> Bool {
+  answer is :range(range) and range.least.varied.units <= weight <= range.most.varied.units
+}
+
+spec fn is_tried(sweep: Sweep, weights: Weights) -> Bool {
+  sweep.tries(weights.varied.units)
+    and weights.varied.units + weights.against.units
+      == pair_total(sweep.recipe, sweep.varied, sweep.against)
 }

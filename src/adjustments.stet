@@ -1,9 +1,10 @@
 // The library's entry point for finding the weights that get a label permitted.
-import ./labels { Label, LabelVerdict, Market, check_label }
+import ./adjust_rules { Sweep, asks_for, has_right_weights, passes, satisfies }
+import ./labels { Label, LabelVerdict, Market, can_be_checked, check_label, lists_style }
 import ./pair { Pair }
-import ./reasons { Finding, Reason, reasons_for }
+import ./reasons { Finding, Reason, is_right_finding, reasons_for }
 import ./recipe { Amount, Batch, Ingredient, Kilograms, Number, RecipeError }
-import ./requirements { requirements_of, where_met }
+import ./requirements { Requirement, requirements_decide, requirements_of, where_met }
 import ./span { Milligrams, Span }
 
 pub const default_step: Kilograms = 0.001
@@ -42,8 +43,39 @@ pub data Weights { varied: Amount, against: Amount }
 pub data Trial { kg: Amount, outcome: Outcome }
 pub type Outcome = judged(LabelVerdict) | refused(RecipeError)
 
+pub spec fn sweep_of(batch: Batch, request: Request, adjustment: Adjustment) -> Sweep {
+  Sweep {
+    recipe: batch.recipe,
+    varied: adjustment.varied,
+    against: adjustment.against,
+    step: request.step.units,
+  }
+}
+
 // It fails wherever `check_label` does, and with a `RequestError`.
 pub fn adjust(batch: Batch, market: Market, label: Label, request: Request) -> List<Adjustment> {
+  claim if succeeds {
+    every each in result {
+      has_right_weights(sweep_of(batch, request, each), market, label, each.answer)
+    }
+  }
+
+  // It only answers for a label that can be checked, and for just the ingredients that were asked.
+  claim if succeeds { can_be_checked(batch.recipe, market, label) }
+  claim if succeeds {
+    every each in result {
+      batch.recipe.ingredients.get(each.against)?.name == request.against
+    }
+  }
+
+  claim if succeeds {
+    every at, ingredient in batch.recipe.ingredients {
+      (any each in result { each.varied == at })
+        == (ingredient.name != request.against
+          and (request.vary is none or request.vary == ingredient.name))
+    }
+  }
+
   _ = check_label(batch, market, label)
   against = position_of(batch.recipe.ingredients, request.against)
   var adjustments = List<Adjustment>()
@@ -56,6 +88,11 @@ pub fn adjust(batch: Batch, market: Market, label: Label, request: Request) -> L
 }
 
 fn position_of(ingredients: [Ingredient], name: Text) -> Size {
+  claim if succeeds {
+    result < ingredients.size
+      and every at, each in ingredients { (each.name == name) == (at == result) }
+  }
+
   at = ingredients.find_where(each => each.name == name)
     else fail RequestError.no_such_ingredient(name)
   if ingredients[at + 1..].any(each => each.name == name) { fail RequestError.shared_name(name) }
@@ -63,6 +100,12 @@ fn position_of(ingredients: [Ingredient], name: Text) -> Size {
 }
 
 fn positions_to_vary(ingredients: [Ingredient], request: Request, against: Size) -> List<Size> {
+  claim if succeeds {
+    every at, each in ingredients {
+      result.has(at) == (at != against and (request.vary is none or request.vary == each.name))
+    }
+  }
+
   var positions = List<Size>()
   if request.vary is some(name) {
     positions.push(position_of(ingredients, name))
@@ -77,14 +120,22 @@ fn positions_to_vary(ingredients: [Ingredient], request: Request, against: Size)
 
 // Each requirement is met by one run of weights, so those that pass are where all the runs overlap.
 fn answer_for(pair: Pair, market: Market, label: Label, request: Request) -> Answer {
-  step = request.step.units
-  findings = requirements_of(label, market, pair.batch.recipe).map(requirement => Finding {
-    requirement,
-    tried: where_met(pair, requirement).in_steps_of(step),
-  })
+  claim if succeeds {
+    has_right_weights(pair.sweep(request.step.units), market, label, result)
+  }
 
-  var passing = Span { least: 0, most: pair.total }
-  for finding in findings { passing = passing.overlap(finding.tried) }
+  step = request.step.units
+  findings = findings_for(pair, market, label, step)
+  passing = overlap_of(findings)
+  spec sweep = pair.sweep(step)
+  prove every weight: Int {
+    if sweep.tries(weight) {
+      passes(sweep.at(weight), market, label) == passing.has(weight)
+    }
+  } by {
+    findings_decide(sweep, market, label, findings, weight)
+  }
+
   if passing.is_empty() { return :no_weight(reasons_for(pair, step, findings)) }
 
   beyond = if request.vary is none { [] } else { tried_beyond(pair, market, label, passing, step) }
@@ -93,6 +144,76 @@ fn answer_for(pair: Pair, market: Market, label: Label, request: Request) -> Ans
     most: weights_at(pair, passing.most),
     beyond,
   })
+}
+
+// There's a right finding for each of the label's requirements, and no other.
+spec fn are_all_findings(sweep: Sweep, market: Market, label: Label, findings: [Finding]) -> Bool {
+  (if label.name is some(wanted) { lists_style(market, wanted) } else { true })
+    and (every each in findings {
+      asks_for(label, market, sweep.recipe, each.requirement) and is_right_finding(sweep, each)
+    })
+    and every requirement: Requirement {
+      if asks_for(label, market, sweep.recipe, requirement) {
+        any each in findings { each.requirement == requirement }
+      }
+    }
+}
+
+fn findings_for(pair: Pair, market: Market, label: Label, step: Int) -> List<Finding> {
+  require step > 0
+
+  claim if succeeds {
+    not result.is_empty() and are_all_findings(pair.sweep(step), market, label, result)
+  }
+
+  requirements = requirements_of(label, market, pair.batch.recipe)
+  prove requirements.has(:accepted)
+  requirements.map(each => finding_for(pair, each, step))
+}
+
+fn finding_for(pair: Pair, requirement: Requirement, step: Int) -> Finding {
+  require step > 0
+
+  claim result.requirement == requirement and is_right_finding(pair.sweep(step), result)
+
+  Finding { requirement, tried: where_met(pair, requirement).in_steps_of(step) }
+}
+
+fn overlap_of(findings: [Finding]) -> Span {
+  require not findings.is_empty()
+
+  claim every each in findings {
+    each.tried.least <= result.least and each.tried.most >= result.most
+  }
+
+  claim any each in findings { each.tried.least == result.least }
+  claim any each in findings { each.tried.most == result.most }
+
+  var span = findings[0].tried
+  for finding in findings { span = span.overlap(finding.tried) }
+  span
+}
+
+proof fn findings_decide(
+  sweep: Sweep,
+  market: Market,
+  label: Label,
+  findings: [Finding],
+  weight: Int,
+) {
+  require are_all_findings(sweep, market, label, findings) and sweep.tries(weight)
+
+  claim passes(sweep.at(weight), market, label) == every each in findings { each.tried.has(weight) }
+
+  requirements_decide(label, market, sweep.at(weight))
+  prove every requirement: Requirement {
+    asks_for(label, market, sweep.at(weight), requirement)
+      == asks_for(label, market, sweep.recipe, requirement)
+  }
+
+  prove every each in findings {
+    each.tried.has(weight) == satisfies(sweep.at(weight), each.requirement)
+  }
 }
 
 fn weights_at(pair: Pair, weight: Milligrams) -> Weights {

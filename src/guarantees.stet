@@ -1,6 +1,8 @@
 // Harm that must never happen, stated about the library's own functions without restating its
 // rules. What water can't do is in water_guarantees.stet.
-import ./labels { Label, Market, assess, check_label }
+import ./adjust_rules { is_in_range }
+import ./adjustments { Adjustment, Request, adjust, sweep_of }
+import ./labels { Label, Market, assess, can_be_checked, check_label }
 import ./life_stages { Limit, Profile, check_limit, check_stage }
 import ./name_rules { named_weight }
 import ./naming { Named, NamingRule, check_name }
@@ -91,4 +93,28 @@ pub proof fn no_verdict_strays_from_the_species(
 
   claim assess(batch, market) fails _
   claim check_label(batch, market, label) fails _
+}
+
+// Whoever mixes a tried weight gets the label permitted if it's in the range, and never otherwise.
+pub proof fn a_range_is_just_what_is_permitted(
+  batch: Batch,
+  market: Market,
+  label: Label,
+  request: Request,
+  adjustment: Adjustment,
+  weight: Int,
+  mixed: Recipe,
+) {
+  require sweep_of(batch, request, adjustment).tries(weight)
+  require identical(mixed, sweep_of(batch, request, adjustment).at(weight))
+
+  claim if adjust(batch, market, label, request) returns found and found.has(adjustment) {
+    if is_in_range(adjustment.answer, weight) {
+      check_label(Batch(mixed), market, label).is_permitted()
+    } else if Batch(mixed) returns accepted {
+      not check_label(accepted, market, label).is_permitted()
+    }
+  }
+
+  prove can_be_checked(mixed, market, label) == can_be_checked(batch.recipe, market, label)
 }

@@ -202,18 +202,21 @@ spec fn answers_name(
     and is_right_on_name(recipe.ingredients, rule, wanted.named, verdict)
 }
 
+pub spec fn can_be_checked(recipe: Recipe, market: Market, label: Label) -> Bool {
+  keeps_to_its_species(market, recipe)
+    and (if label.name is some(wanted) { lists_style(market, wanted) } else { true })
+    and (if label.complete_for is some(wanted) {
+      lists_stage(market, recipe, wanted)
+    } else {
+      true
+    })
+}
+
 pub fn check_label(batch: Batch, market: Market, label: Label) -> LabelVerdict {
   claim never panics
 
   // It only fails for a stray species, or if the market doesn't list something that's claimed.
-  claim succeeds
-    == (keeps_to_its_species(market, batch.recipe)
-      and (if label.name is some(wanted) { lists_style(market, wanted) } else { true })
-      and (if label.complete_for is some(wanted) {
-        lists_stage(market, batch.recipe, wanted)
-      } else {
-        true
-      }))
+  claim succeeds == can_be_checked(batch.recipe, market, label)
 
   // A label is permitted exactly if all that it claims is true.
   claim if succeeds {

@@ -139,6 +139,15 @@ fn run_label(recipe_path: Path, market_path: Path, label: Label) -> Exit {
 }
 
 fn run_adjust(recipe_path: Path, market_path: Path, label: Label, request: Request) -> Exit {
+  claim if succeeds {
+    any adjustments.adjust(batch, _, checked, asked) returned found {
+      checked == label
+        and asked == request
+        and io.printed() == report.adjustments_text(batch, found).bytes
+        and result.code == if any each in found { each.answer is :range(_) } { 0 } else { 1 }
+    }
+  }
+
   batch = read_batch(recipe_path)
   market = read_json<Market>(market_path)
   found = adjustments.adjust(batch, market, label, request) catch e {

@@ -1,6 +1,6 @@
 // Two ingredients of a recipe that trade weight, while their total and everything else stay the
 // same. A weight here is always the varied ingredient's.
-import ./adjust_rules { is_pair, pair_total, reweighed }
+import ./adjust_rules { Sweep, is_pair, pair_total, reweighed }
 import ./name_rules { weight_with_water }
 import ./recipe { Batch, Ingredient, Number, Recipe }
 import ./span { Milligrams }
@@ -22,6 +22,10 @@ pub spec fn Pair.at(self, weight: Int) -> Recipe {
   require 0 <= weight <= @total
 
   reweighed(@batch.recipe, @varied, @against, weight)
+}
+
+pub spec fn Pair.sweep(self, step: Int) -> Sweep {
+  Sweep { recipe: @batch.recipe, varied: @varied, against: @against, step }
 }
 
 pub fn Pair.new(batch: Batch, varied: Size, against: Size) -> Pair {

@@ -1,4 +1,5 @@
 // Says why no tried weight of a pair gets a label permitted.
+import ./adjust_rules { Sweep, satisfies }
 import ./nutrition { Gap, gaps_in }
 import ./pair { Pair }
 import ./recipe { Amount, Number }
@@ -7,6 +8,16 @@ import ./span { Span }
 
 // `tried` runs from the least tried weight that meets the requirement to the greatest.
 pub data Finding { requirement: Requirement, tried: Span }
+
+pub spec fn is_right_finding(sweep: Sweep, finding: Finding) -> Bool {
+  (finding.tried.is_empty()
+      or (sweep.tries(finding.tried.least) and sweep.tries(finding.tried.most)))
+    and every weight: Int {
+      if sweep.tries(weight) {
+        finding.tried.has(weight) == satisfies(sweep.at(weight), finding.requirement)
+      }
+    }
+}
 
 pub data Reason {
   requirement: Requirement,
