@@ -6,8 +6,9 @@ import ./labels { Label, Market, covers, has_name, has_stage }
 import ./life_stages { Limit, Profile }
 import ./name_rules { is_at_least, named_weight, whole_weight }
 import ./naming { NamingRule }
-import ./nutrient_rules { content, is_known }
+import ./nutrient_rules { content, is_known, is_real_gap }
 import ./nutrition { Measure }
+import ./reasons { Reason }
 import ./recipe { Ingredient, Name, Number, Recipe }
 import ./recipe_rules { is_acceptable }
 import ./requirements { Bound, Requirement }
@@ -49,12 +50,14 @@ pub spec fn weighing(ingredients: [Ingredient], at: Int, weight: Int) -> [Ingred
 
 // The recipe is accepted, and all that the label claims is true of it.
 pub spec fn passes(recipe: Recipe, market: Market, label: Label) -> Bool {
+  opaque
   is_acceptable(recipe)
     and (if label.name is some(wanted) { has_name(recipe, market, wanted) } else { true })
     and (if label.complete_for is some(wanted) { has_stage(recipe, market, wanted) } else { true })
 }
 
 pub spec fn satisfies(recipe: Recipe, requirement: Requirement) -> Bool {
+  opaque
   ingredients = recipe.ingredients
   match requirement {
     :accepted => is_acceptable(recipe)
@@ -83,6 +86,7 @@ pub spec fn asks_for(
   recipe: Recipe,
   requirement: Requirement,
 ) -> Bool {
+  opaque
   match requirement {
     :accepted => true
     :present(_) | :share(..) | :order(..) => label.name is some(wanted)
@@ -158,4 +162,72 @@ spec fn is_tried(sweep: Sweep, weights: Weights) -> Bool {
   sweep.tries(weights.varied.units)
     and weights.varied.units + weights.against.units
       == pair_total(sweep.recipe, sweep.varied, sweep.against)
+}
+
+// Each reason is true of one of the label's requirements, and together they rule out every weight.
+pub spec fn has_right_reasons(sweep: Sweep, market: Market, label: Label, answer: Answer) -> Bool {
+  :no_weight(reasons) = answer else return true
+  (every each in reasons {
+    asks_for(label, market, sweep.recipe, each.requirement) and is_true(sweep, each)
+  })
+    and rule_out_every_weight(reasons)
+    and every requirement: Requirement {
+      if asks_for(label, market, sweep.recipe, requirement) and is_never_met(sweep, requirement) {
+        accounts_for(reasons, requirement)
+      }
+    }
+}
+
+pub spec fn is_never_met(sweep: Sweep, requirement: Requirement) -> Bool {
+  opaque
+  every weight: Int {
+    if sweep.tries(weight) { not satisfies(sweep.at(weight), requirement) }
+  }
+}
+
+pub spec fn is_true(sweep: Sweep, reason: Reason) -> Bool {
+  opaque
+  has_real_gaps(sweep, reason) and match reason.demand {
+    :never_met => is_never_met(sweep, reason.requirement)
+    :at_least(kg) => is_met_at(sweep, reason.requirement, kg.units) and every weight: Int {
+      if is_met_at(sweep, reason.requirement, weight) { weight >= kg.units }
+    }
+    :at_most(kg) => is_met_at(sweep, reason.requirement, kg.units) and every weight: Int {
+      if is_met_at(sweep, reason.requirement, weight) { weight <= kg.units }
+    }
+  }
+}
+
+pub spec fn is_met_at(sweep: Sweep, requirement: Requirement, weight: Int) -> Bool {
+  sweep.tries(weight) and satisfies(sweep.at(weight), requirement)
+}
+
+// Each gap is in something that the limit needs. It's true of the recipe, without the varied
+// ingredient if only 0 kg is tried.
+pub spec fn has_real_gaps(sweep: Sweep, reason: Reason) -> Bool {
+  :bound(_, limit, _) = reason.requirement else return reason.gaps.is_empty()
+  if not sweep.tries(0) { return false }
+  recipe = if sweep.tries(sweep.step) { sweep.recipe } else { sweep.at(0) }
+  every gap in reason.gaps {
+    is_real_gap(recipe, gap)
+      and (gap.measure == :nutrient(limit.nutrient, limit.unit) or gap.measure == limit.per)
+  }
+}
+
+pub spec fn rule_out_every_weight(reasons: [Reason]) -> Bool {
+  (not reasons.is_empty() and every each in reasons { each.demand is :never_met })
+    or (reasons.size == 2
+      and reasons[0].demand is :at_least(needed)
+      and reasons[1].demand is :at_most(allowed)
+      and needed > allowed)
+}
+
+// While a named ingredient is always absent, the shares and the order aren't listed.
+pub spec fn accounts_for(reasons: [Reason], requirement: Requirement) -> Bool {
+  opaque
+  any each in reasons {
+    each.demand is :never_met
+      and (each.requirement == requirement
+        or (each.requirement is :present(_) and requirement is :share(..) | :order(..)))
+  }
 }

@@ -1,5 +1,5 @@
 // The library's entry point for finding the weights that get a label permitted.
-import ./adjust_rules { Sweep, asks_for, has_right_weights, passes, satisfies }
+import ./adjust_rules { Sweep, asks_for, has_right_weights, has_right_reasons, passes, satisfies }
 import ./labels { Label, LabelVerdict, Market, can_be_checked, check_label, lists_style }
 import ./pair { Pair }
 import ./reasons { Finding, Reason, is_right_finding, reasons_for }
@@ -57,6 +57,12 @@ pub fn adjust(batch: Batch, market: Market, label: Label, request: Request) -> L
   claim if succeeds {
     every each in result {
       has_right_weights(sweep_of(batch, request, each), market, label, each.answer)
+    }
+  }
+
+  claim if succeeds {
+    every each in result {
+      has_right_reasons(sweep_of(batch, request, each), market, label, each.answer)
     }
   }
 
@@ -122,6 +128,10 @@ fn positions_to_vary(ingredients: [Ingredient], request: Request, against: Size)
 fn answer_for(pair: Pair, market: Market, label: Label, request: Request) -> Answer {
   claim if succeeds {
     has_right_weights(pair.sweep(request.step.units), market, label, result)
+  }
+
+  claim if succeeds {
+    has_right_reasons(pair.sweep(request.step.units), market, label, result)
   }
 
   step = request.step.units

@@ -54,6 +54,9 @@ pub fn known_total(recipe: Recipe, measure: Measure) -> Integer? {
 
 // Lists all that keeps the cooked total from being stated, where `restate` stops at the first.
 pub fn gaps_in(recipe: Recipe, measure: Measure) -> List<Gap> {
+  claim result.is_empty() == is_known(recipe, measure)
+  claim every gap in result { gap.measure == measure and is_real_gap(recipe, gap) }
+
   var gaps = List<Gap>()
   _ = unit_factor(recipe, measure) catch gap { gaps.push(gap) }
   _ = mixed_total(recipe.ingredients, measure) catch gap { gaps.push(gap) }

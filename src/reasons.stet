@@ -1,5 +1,7 @@
 // Says why no tried weight of a pair gets a label permitted.
-import ./adjust_rules { Sweep, satisfies }
+import ./adjust_rules {
+  Sweep, accounts_for, has_real_gaps, is_never_met, is_true, rule_out_every_weight, satisfies,
+}
 import ./nutrition { Gap, gaps_in }
 import ./pair { Pair }
 import ./recipe { Amount, Number }
@@ -30,6 +32,25 @@ pub type Demand = never_met | at_least(Amount) | at_most(Amount)
 
 // Lists the requirements that no tried weight meets, or if there are none, two that clash.
 pub fn reasons_for(pair: Pair, step: Int, findings: [Finding]) -> List<Reason> {
+  proved require step > 0 and every each in findings { is_right_finding(pair.sweep(step), each) }
+  proved require any one in findings {
+    any other in findings { one.tried.least > other.tried.most }
+  }
+
+  claim every given in result {
+    is_true(pair.sweep(step), given)
+      and any each in findings { each.requirement == given.requirement }
+  }
+
+  claim rule_out_every_weight(result)
+  claim every each in findings {
+    if is_never_met(pair.sweep(step), each.requirement) { accounts_for(result, each.requirement) }
+  }
+
+  prove every each in findings {
+    each.tried.is_empty() == is_never_met(pair.sweep(step), each.requirement)
+  }
+
   unmet = findings.filter(each => each.tried.is_empty())
   if not unmet.is_empty() {
     // While a named ingredient is always absent, its share and its order say nothing more.
@@ -48,6 +69,11 @@ pub fn reasons_for(pair: Pair, step: Int, findings: [Finding]) -> List<Reason> {
 }
 
 fn reason(pair: Pair, step: Int, requirement: Requirement, demand: Demand) -> Reason {
+  proved require step > 0
+
+  claim result.requirement == requirement and result.demand == demand
+  claim has_real_gaps(pair.sweep(step), result)
+
   var gaps = List<Gap>()
   if requirement is :bound(_, limit, _) {
     // If only 0 kg is tried, the varied ingredient is never there to lack a value.
