@@ -1,5 +1,5 @@
 // The library's entry point for finding the weights that get a label permitted.
-import ./adjust_rules { Sweep, asks_for, has_right_weights, has_right_reasons, passes, satisfies }
+import ./adjust_rules { Sweep, asks_for, has_right_reasons, has_right_weights, passes, satisfies }
 import ./labels { Label, LabelVerdict, Market, can_be_checked, check_label, lists_style }
 import ./pair { Pair }
 import ./reasons { Finding, Reason, is_right_finding, reasons_for }
@@ -52,8 +52,21 @@ pub spec fn sweep_of(batch: Batch, request: Request, adjustment: Adjustment) -> 
   }
 }
 
+spec fn has_just_one(ingredients: [Ingredient], name: Text) -> Bool {
+  ingredients.count(each => each.name == name) == 1
+}
+
 // It fails wherever `check_label` does, and with a `RequestError`.
 pub fn adjust(batch: Batch, market: Market, label: Label, request: Request) -> List<Adjustment> {
+  claim succeeds
+    == (can_be_checked(batch.recipe, market, label)
+      and has_just_one(batch.recipe.ingredients, request.against)
+      and if request.vary is some(name) {
+        has_just_one(batch.recipe.ingredients, name) and name != request.against
+      } else {
+        batch.recipe.ingredients.size > 1
+      })
+
   claim if succeeds {
     every each in result {
       has_right_weights(sweep_of(batch, request, each), market, label, each.answer)
@@ -66,8 +79,7 @@ pub fn adjust(batch: Batch, market: Market, label: Label, request: Request) -> L
     }
   }
 
-  // It only answers for a label that can be checked, and for just the ingredients that were asked.
-  claim if succeeds { can_be_checked(batch.recipe, market, label) }
+  // It answers for just the ingredients that were asked about.
   claim if succeeds {
     every each in result {
       batch.recipe.ingredients.get(each.against)?.name == request.against
@@ -94,6 +106,7 @@ pub fn adjust(batch: Batch, market: Market, label: Label, request: Request) -> L
 }
 
 fn position_of(ingredients: [Ingredient], name: Text) -> Size {
+  claim succeeds == has_just_one(ingredients, name)
   claim if succeeds {
     result < ingredients.size
       and every at, each in ingredients { (each.name == name) == (at == result) }
@@ -106,6 +119,15 @@ fn position_of(ingredients: [Ingredient], name: Text) -> Size {
 }
 
 fn positions_to_vary(ingredients: [Ingredient], request: Request, against: Size) -> List<Size> {
+  require against < ingredients.size
+
+  claim succeeds
+    == if request.vary is some(name) {
+      has_just_one(ingredients, name) and name != ingredients[against].name
+    } else {
+      ingredients.size > 1
+    }
+
   claim if succeeds {
     every at, each in ingredients {
       result.has(at) == (at != against and (request.vary is none or request.vary == each.name))
@@ -126,6 +148,7 @@ fn positions_to_vary(ingredients: [Ingredient], request: Request, against: Size)
 
 // Each requirement is met by one run of weights, so those that pass are where all the runs overlap.
 fn answer_for(pair: Pair, market: Market, label: Label, request: Request) -> Answer {
+  claim if can_be_checked(pair.batch.recipe, market, label) { succeeds }
   claim if succeeds {
     has_right_weights(pair.sweep(request.step.units), market, label, result)
   }
@@ -244,6 +267,8 @@ fn tried_beyond(pair: Pair, market: Market, label: Label, passing: Span, step: I
 }
 
 fn trial_at(pair: Pair, market: Market, label: Label, weight: Milligrams) -> Trial {
+  claim if can_be_checked(pair.batch.recipe, market, label) { succeeds }
+
   kg = Number.units(weight)
   batch = Batch(pair.recipe_at(weight)) catch e { return Trial { kg, outcome: :refused(e) } }
   Trial { kg, outcome: :judged(check_label(batch, market, label)) }

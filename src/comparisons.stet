@@ -5,10 +5,10 @@ part straight_lines
 import big { Integer }
 import ./adjust_rules { weighing }
 import ./name_rules { named_weight, whole_weight }
+import ./naming { Whole, can_be_added_up, weight_of, weight_of_whole }
 import ./nutrient_rules {
   brings, content, conversion, is_analysed, is_known, stated_loss, stated_per_kg,
 }
-import ./naming { Whole, can_be_added_up, weight_of, weight_of_whole }
 import ./nutrition { Measure, known_total }
 import ./pair { Pair, the_weights_still_add_up }
 import ./recipe { Ingredient, Name, Recipe }

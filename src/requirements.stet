@@ -7,16 +7,16 @@ import ./comparisons {
   Quantity, amount_of, is_stated, times, where_at_least, where_not_known_below,
 }
 import ./labels { Label, Market, NotListed, StageClaim, lists_style }
+import ./life_stages { Limit, Profile }
 import ./name_rules { earns_name }
+import ./naming { Named, NamingRule, Whole }
 import ./nutrient_rules { is_complete, meets }
+import ./pair { Pair, the_weights_still_add_up }
+import ./recipe { Amount, Name, Percent, Recipe, max_kcal, million, min_kcal }
 import ./recipe_rules {
   fits_in_cooked_dry_matter, has_energy_in_range, has_possible_analysis, is_acceptable,
   is_possible_once_cooked, spells_each_thing_one_way,
 }
-import ./life_stages { Limit, Profile }
-import ./naming { Named, NamingRule, Whole }
-import ./pair { Pair, the_weights_still_add_up }
-import ./recipe { Amount, Name, Percent, Recipe, max_kcal, million, min_kcal }
 import ./span { Span }
 
 pub type Requirement =
