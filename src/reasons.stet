@@ -55,9 +55,8 @@ pub fn reasons_for(pair: Pair, step: Int, findings: [Finding]) -> List<Reason> {
   if not unmet.is_empty() {
     // While a named ingredient is always absent, its share and its order say nothing more.
     is_absent = unmet.any(each => each.requirement is :present(_))
-    return unmet
-      .filter(each => not (is_absent and each.requirement is :share(..) | :order(..)))
-      .map(each => reason(pair, step, each.requirement, :never_met))
+    listed = unmet.filter(each => not (is_absent and each.requirement is :share(..) | :order(..)))
+    return never_met(pair, step, listed)
   }
 
   needs_most = findings.max_by(each => each.tried.least) else panic("something isn't met")
@@ -66,6 +65,24 @@ pub fn reasons_for(pair: Pair, step: Int, findings: [Finding]) -> List<Reason> {
     reason(pair, step, needs_most.requirement, :at_least(Number.units(needs_most.tried.least))),
     reason(pair, step, allows_least.requirement, :at_most(Number.units(allows_least.tried.most))),
   ]
+}
+
+fn never_met(pair: Pair, step: Int, findings: [Finding]) -> List<Reason> {
+  proved require step > 0
+
+  claim result.size == findings.size
+  claim every at, given in result {
+    given.requirement == findings[at].requirement
+      and given.demand is :never_met
+      and has_real_gaps(pair.sweep(step), given)
+  }
+
+  var reasons = List<Reason>()
+  for finding in findings {
+    reasons.push(reason(pair, step, finding.requirement, :never_met))
+  }
+
+  reasons
 }
 
 fn reason(pair: Pair, step: Int, requirement: Requirement, demand: Demand) -> Reason {

@@ -6,7 +6,7 @@ import ./adjust_rules { asks_for, name_asks_for, passes, satisfies, stage_asks_f
 import ./comparisons {
   Quantity, amount_of, is_stated, times, where_at_least, where_not_known_below,
 }
-import ./labels { Label, Market, NotListed, StageClaim, lists_style }
+import ./labels { Label, Market, NotListed, StageClaim, covers, lists_style }
 import ./life_stages { Limit, Profile }
 import ./name_rules { earns_name }
 import ./naming { Named, NamingRule, Whole }
@@ -46,10 +46,23 @@ pub fn requirements_of(label: Label, market: Market, recipe: Recipe) -> List<Req
   }
 
   if label.complete_for is some(wanted) {
-    for profile in market.profiles {
-      if is_claimed(profile, wanted, recipe.species) {
-        requirements.append(stage_requirements(profile))
-      }
+    requirements.append(claimed_bounds(wanted, market.profiles, recipe))
+  }
+
+  requirements
+}
+
+fn claimed_bounds(wanted: StageClaim, profiles: [Profile], recipe: Recipe) -> List<Requirement> {
+  claim every requirement: Requirement {
+    result.has(requirement) == any profile in profiles {
+      covers(wanted, recipe, profile) and stage_asks_for(profile, requirement)
+    }
+  }
+
+  var requirements = List<Requirement>()
+  for profile in profiles {
+    if is_claimed(profile, wanted, recipe.species) {
+      requirements.append(stage_requirements(profile))
     }
   }
 
