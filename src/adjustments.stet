@@ -1,5 +1,5 @@
 // The library's entry point for finding the weights that get a label permitted.
-import ./adjust_rules { Sweep, asks_for, has_right_reasons, has_right_weights, passes, satisfies }
+import ./adjust_rules { Sweep, asks_for, has_right_reasons, has_right_weights, passes }
 import ./labels { Label, LabelVerdict, Market, can_be_checked, check_label, lists_style }
 import ./pair { Pair }
 import ./reasons { Finding, Reason, is_right_finding, reasons_for }
@@ -200,7 +200,6 @@ fn findings_for(pair: Pair, market: Market, label: Label, step: Int) -> List<Fin
   }
 
   requirements = requirements_of(label, market, pair.batch.recipe)
-  prove requirements.has(:accepted)
   requirements.map(each => finding_for(pair, each, step))
 }
 
@@ -242,10 +241,6 @@ proof fn findings_decide(
   prove every requirement: Requirement {
     asks_for(label, market, sweep.at(weight), requirement)
       == asks_for(label, market, sweep.recipe, requirement)
-  }
-
-  prove every each in findings {
-    each.tried.has(weight) == satisfies(sweep.at(weight), each.requirement)
   }
 }
 

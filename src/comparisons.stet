@@ -6,11 +6,9 @@ import big { Integer }
 import ./adjust_rules { weighing }
 import ./name_rules { named_weight, whole_weight }
 import ./naming { Whole, can_be_added_up, weight_of, weight_of_whole }
-import ./nutrient_rules {
-  brings, content, conversion, is_analysed, is_known, stated_loss, stated_per_kg,
-}
+import ./nutrient_rules { content, conversion, is_analysed, is_known, stated_loss, stated_per_kg }
 import ./nutrition { Measure, known_total }
-import ./pair { Pair, the_weights_still_add_up }
+import ./pair { Pair }
 import ./recipe { Ingredient, Name, Recipe }
 import ./span { Span, is_negative, is_not_negative, where_not_negative }
 
@@ -57,9 +55,6 @@ pub fn where_at_least(pair: Pair, more: Term, less: Term) -> Span {
     ends_decide(pair, more, less, weight)
   }
 
-  proof the_weights_still_add_up(pair, 0)
-  proof the_weights_still_add_up(pair, pair.total)
-
   // What's unknown at one end is unknown between the ends too, where every ingredient is present.
   match (margin(pair.first, more, less), margin(pair.last, more, less)) {
     (some(first), some(last)) => where_not_negative(first, last, pair.total)
@@ -79,8 +74,6 @@ pub fn where_not_known_below(pair: Pair, more: Term, less: Term) -> Span {
     ends_decide(pair, more, less, weight)
   }
 
-  proof the_weights_still_add_up(pair, 0)
-  proof the_weights_still_add_up(pair, pair.total)
   match (margin(pair.first, more, less), margin(pair.last, more, less)) {
     (some(first), some(last)) => where_not_negative(first, last, pair.total)
     (some(first), none) if is_negative(first) => Span { least: 1, most: pair.total }

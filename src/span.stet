@@ -48,8 +48,6 @@ pub fn where_not_negative(first: Integer, last: Integer, total: Milligrams) -> S
   claim result.most <= total
   claim every weight in 0..=total {
     result.has(weight) == is_not_negative(first.value(), last.value(), total, weight)
-  } by {
-    stays_on_one_side(first.value(), last.value(), total, weight)
   }
 
   match (is_negative(first), is_negative(last)) {
@@ -57,17 +55,6 @@ pub fn where_not_negative(first: Integer, last: Integer, total: Milligrams) -> S
     (false, true) => Span { least: 0, most: reach(first, last, total) }
     (true, false) => Span { least: total - reach(last, first, total), most: total }
     (true, true) => Span.empty()
-  }
-}
-
-proof fn stays_on_one_side(first: Int, last: Int, total: Int, weight: Int) {
-  require 0 <= weight <= total and total > 0
-
-  claim if first >= 0 and last >= 0 { is_not_negative(first, last, total, weight) }
-  claim if first < 0 and last < 0 { not is_not_negative(first, last, total, weight) }
-
-  prove if first < 0 and last < 0 {
-    first * (total - weight) <= weight - total and last * weight <= -weight
   }
 }
 

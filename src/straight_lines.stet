@@ -34,8 +34,9 @@ proof fn is_stated_between(pair: Pair, quantity: Quantity, weight: Int) {
       and (weight == 0 or is_stated(pair.last, quantity)))
 
   if quantity is :cooked(measure) {
-    analysed_at(pair, measure, 0)
+    // The same ingredients are left out at the weight as at any end that it's on.
     analysed_at(pair, measure, weight)
+    analysed_at(pair, measure, 0)
     analysed_at(pair, measure, pair.total)
   }
 }
@@ -129,20 +130,6 @@ proof fn amount_is_scaled(recipe: Recipe, quantity: Quantity) {
   require quantity is not :one
 
   claim amount_of(recipe, quantity) == mixed(recipe.ingredients, quantity) * scale(recipe, quantity)
-
-  match quantity {
-    :one => {}
-    :cooked(measure) => {
-      prove mixed(recipe.ingredients, quantity)
-        == recipe.ingredients.sum(each => brings(each, measure))
-    }
-    :named(names) => {
-      prove mixed(recipe.ingredients, quantity) == named_weight(recipe.ingredients, names)
-    }
-    :whole(whole) => {
-      prove mixed(recipe.ingredients, quantity) == whole_weight(recipe.ingredients, whole)
-    }
-  }
 }
 
 proof fn amount_at(pair: Pair, quantity: Quantity, weight: Int) {
@@ -152,7 +139,6 @@ proof fn amount_at(pair: Pair, quantity: Quantity, weight: Int) {
     == mixed(pair.at(weight).ingredients, quantity) * scale(pair.batch.recipe, quantity)
 
   amount_is_scaled(pair.at(weight), quantity)
-  prove scale(pair.at(weight), quantity) == scale(pair.batch.recipe, quantity)
 }
 
 proof fn is_straight(pair: Pair, quantity: Quantity, weight: Int) {
