@@ -49,3 +49,5 @@ None.
 - A reason about a minimum or a maximum names every value and loss that it needs and that's unknown at some tried weight, even if it would be missed anyway.
 - A step that's larger than the pair's total is allowed, and only 0 kg is tried.
 - Only the names given to `--against` and `--vary` have to be unique. Without `--vary`, two other ingredients with one name each get an answer.
+- A step is read like a number in a file, so zeros after its sixth decimal place are allowed.
+- `adjust` prints an ingredient's name as it's written, with no quotes, except that control characters are replaced.

@@ -1,6 +1,6 @@
 # Pet food label claims
 
-A Stet library, with a small command, that checks a pet food recipe against a market's nutrient profiles and naming rules. It says which life stages and names the label may claim, and which nutrient or ingredient blocks each of the others. The market's tables are input. Those in sample/ are an illustration, and aren't any regulator's.
+A Stet library, with a small command, that checks a pet food recipe against a market's nutrient profiles and naming rules. It says which life stages and names the label may claim, and which nutrient or ingredient blocks each of the others. It also finds the weights that would get a label permitted. The market's tables are input. Those in sample/ are an illustration, and aren't any regulator's.
 
 ## The command
 `stet build` writes it to tmp/main.
@@ -22,7 +22,26 @@ Repeat `--named` for a name with several ingredients. A second `--stage` or `--s
 
     $ tmp/main report sample/recipe.json sample/market.json
 
-It exits with 0 for a report or a permitted label, 1 for a blocked label, 2 for bad input, and 3 if the output couldn't be written.
+To find the weights that get a label permitted, give `adjust` the options of `label`, and an ingredient to make up the difference:
+
+    $ tmp/main adjust sample/recipe.json sample/market.json --stage "large-breed puppy" --against "chicken liver" --step 1
+    chicken thigh: no weight passes
+      - the large-breed puppy maximum for calcium of 18 g per kg dry weight is met by no tried weight
+    brown rice: 180 to 180 kg, with 0 to 0 kg of chicken liver
+    salmon oil: 68 to 68 kg, with 0 to 0 kg of chicken liver
+    mineral and vitamin mix: no weight passes
+      - the large-breed puppy minimum for DHA of 100 mg per 1000 kcal needs at least 82 kg (DHA is unknown in chicken liver)
+      - the large-breed puppy maximum for calcium of 18 g per kg dry weight allows at most 19 kg
+    water: no weight passes
+      - the large-breed puppy minimum for DHA of 100 mg per 1000 kcal needs at least 470 kg (DHA is unknown in chicken liver)
+      - the large-breed puppy maximum for calcium of 18 g per kg dry weight allows at most 304 kg
+
+Weight moves between each other ingredient in turn and the `--against` one. Their total stays the same, as does all the rest, and no file is changed. The varied ingredient is tried at each multiple of `--step` (0.001 kg by default), from 0 up to that total. One at 0 kg is left out of the recipe, and a recipe that would be refused doesn't pass.
+- `--vary INGREDIENT` varies just that one, and follows its range with what `label` says one step below and one step above it.
+- If no weight passes, the reasons are every requirement that no tried weight meets. If each can be met alone, they're two that clash: the one that needs the most of the varied ingredient, and the one that allows the least.
+- `--against` and `--vary` each take the exact `name` of one ingredient alone, and not what it counts as.
+
+The command exits with 0 for a report, a permitted label or any range, 1 for a blocked label or no range, 2 for bad input, and 3 if the output couldn't be written.
 
 ## The input
 Both files are JSON. Percents may have four decimal places, and other numbers six.
@@ -73,7 +92,7 @@ pub fn is_chicken_dinner_for_puppies(recipe_json: Str, market_json: Str) -> Bool
 }
 ```
 
-`labels.assess` gives the report's verdicts, each with its `blockers` as data. `nutrition.restate` gives one nutrient as an exact fraction.
+`labels.assess` gives the report's verdicts, each with its `blockers` as data. `nutrition.restate` gives one nutrient as an exact fraction. `adjustments.adjust(batch, market, label, Request { against: "brown rice" })`, in [src/adjustments.stet](src/adjustments.stet), gives each range, or the reasons for having none, as data.
 
 ## What's proved
 These hold for every input, in exact arithmetic. They take the figures and names of accepted files as true. `Batch.new`, `assess` and `check_label` are also proved never to panic, short of running out of memory.
@@ -96,6 +115,12 @@ These hold for every input, in exact arithmetic. They take the figures and names
 - `check_label` gives one for each claim on the label, and permits it exactly when all of them pass.
 - They fail if the market has a list of species that lacks a profile's or the recipe's. Otherwise they only fail if it has no profile or naming rule for what they need.
 
+**Adjusting** ([src/adjust_rules.stet](src/adjust_rules.stet), [src/guarantees.stet](src/guarantees.stet))
+- At each tried weight in a range, the recipe is accepted and `check_label` permits the label. At any other tried weight, or at all of them if there's no range, it's refused or blocked. Both ends of a range are tried weights, and the other ingredient has the rest of the pair's total.
+- Each reason for having no range is about one of the label's requirements, and is true: no tried weight meets it, or its weight is the least or the greatest tried one that does. Each unknown that it names is real, and is needed by that limit.
+- The reasons are either every requirement that no tried weight meets, or if there are none, two that no tried weight meets together. A name's shares and order may be left out if one of its ingredients is always absent.
+- `adjust` answers for just the ingredients that it's asked to vary. It fails exactly if `check_label` would, if a name isn't that of one ingredient alone, or if there's nothing else to vary. It isn't proved never to panic.
+
 **Slips** ([src/guarantees.stet](src/guarantees.stet))
 - A food that gets a verdict has dry matter, and no nutrient is ever stated at more than 1,000 g per kg of it.
 - A limit by energy only passes if the food has 1,000 to 10,000 kcal per kg dry weight.
@@ -113,16 +138,20 @@ These hold for every input, in exact arithmetic. They take the figures and names
 
 **The command** ([src/main.stet](src/main.stet), [src/report.stet](src/report.stet))
 - Once the options are read, `label` only exits with 0 if every claim in them was checked, and the label is permitted.
+- Once the options are read, `adjust` prints the text for the library's answers, and then exits with 0 exactly if one is a range.
 - The word "permitted" or "blocked" is the library's verdict, for the label, a name, a life stage and all life stages. A blocked name or life stage always has a reason under it, as does the line for all life stages.
 
 ## What's only tested
 - Reading the JSON and the options. That includes refusing a second `--stage` or `--style`, and that the files which were named are the ones that are checked.
 - The rest of the printed text: that each verdict is printed, in order and beside its own subject, the product's name, the wording and rounding of the reasons, the table of nutrients, and the cooked weight and moisture.
+- For `adjust`: its printed lines and their order, the verdicts on the weights beyond a range, that two clashing requirements are the ones that need the most and allow the least, that a reason names all of its unknowns, and that absence is all that's said of a name.
 - Which spellings count as one name: those that differ only in case, spacing, invisible characters or how an accent is encoded.
 - That a market's life stages and wordings can't give a report two verdicts on the same words, and that a nutrient's name can't pass for a verdict.
 - The other exit codes, and the reason that's given for refusing a recipe or a species, with its figure or name.
 
 The verdicts, both as data and as printed, are also compared with a plain model on generated recipes, and the printed ones with Python's fractions on a recipe of 1,000 ingredients. That report takes 0.2 s, and one of 10,000 ingredients takes 5 s.
+
+`adjust` is compared with trying every weight on generated recipes, and with Python's fractions on fifty ingredients and 360 bounds at the smallest step. That takes 0.2 s. The step doesn't affect the time, but without `--vary` it grows with the square of the number of ingredients, to about a minute for 1,000.
 
 ## What's checked at run time
 The ranges of numbers, that names aren't blank, and the rules on a market's tables. JSON that breaks one is refused, and code that builds such a value panics.
