@@ -18,9 +18,14 @@ None.
 12. In a market that lists its species, no profile is for a species outside the list, or the market is refused.
 13. `label` permits the label at every tried weight in a range that `adjust` gives, and at no other tried weight. "No weight passes" means that there's none. Rounding never decides.
 14. Each reason that `adjust` gives for having no range is true.
+15. A recipe that leaves out its zeros with `rest_is_zero` gets the same answers as one with those zeros written out.
+16. `rest_is_zero` speaks for its own ingredient alone. Where it's `false` or missing, a nutrient that's left out is unknown.
 
 ## Other rules
-- One unknown value blocks every limit that needs it, even a minimum that the other ingredients meet alone. A true zero has to be written as 0.
+- One unknown value blocks every limit that needs it, even a minimum that the other ingredients meet alone. A true zero has to be written as 0, or for a nutrient, left out under `rest_is_zero`.
+- A nutrient that's listed as `null` is unknown even under `rest_is_zero`, and so is a missing `kcal` or cooking loss.
+- `rest_is_zero` covers just the nutrients in the recipe's `units`, since no other could be written out as 0. Any other is unknown in that ingredient too, and `adjust`'s reasons say so.
+- `"rest_is_zero": null` is refused, like any other value but `true` and `false`.
 - A cooking loss that isn't listed makes that nutrient unknown. An uncooked food lists its losses as 0.
 - Every listed limit has to pass, even if a nutrient is limited both by dry weight and by energy. A market that accepts either needs two market files.
 - "All stages" is every profile that the market has for the recipe's species. If it has none, the check is refused.
