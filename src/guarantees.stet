@@ -19,7 +19,9 @@ spec fn is_missing(recipe: Recipe, measure: Measure) -> Bool {
       or any each in recipe.ingredients { each.moisture < 100 and each.kcal is none }
     :nutrient(name, _) => recipe.cooking_losses.nutrients.get(name) is none | some(none)
       or any each in recipe.ingredients {
-        each.moisture < 100 and each.nutrients.get(name) is none | some(none)
+        each.moisture < 100
+          and (each.nutrients.get(name) is some(none)
+            or (each.nutrients.get(name) is none and not each.rest_is_zero))
       }
   }
 }

@@ -3,7 +3,7 @@
 import ./fraction { Fraction }
 import ./life_stages { Limit, NutrientProblem, Profile, StageVerdict }
 import ./nutrition { Gap, Measure }
-import ./recipe { Ingredient, Recipe }
+import ./recipe { Ingredient, Name, Recipe, Unit }
 
 pub spec fn is_complete(recipe: Recipe, profile: Profile) -> Bool {
   every limit in profile.limits { meets(recipe, limit) }
@@ -70,7 +70,8 @@ pub spec fn is_real_gap(recipe: Recipe, gap: Gap) -> Bool {
   measure = gap.measure
   match gap.cause {
     :not_analysed => measure is :nutrient(name, _) and not recipe.units.has(name)
-    :unknown_in(names) => not names.is_empty() and names == unknown_in(recipe.ingredients, measure)
+    :unknown_in(names) =>
+      not names.is_empty() and names == unknown_in(recipe.ingredients, recipe.units, measure)
     :unknown_cooking_loss => stated_loss(recipe, measure) is none
     :analysed_in(unit) => measure is :nutrient(name, _)
       and recipe.units.get(name) == unit
@@ -80,21 +81,29 @@ pub spec fn is_real_gap(recipe: Recipe, gap: Gap) -> Bool {
 }
 
 // The name of each ingredient that has no value for `measure`, in the recipe's order.
-pub spec fn unknown_in(ingredients: [Ingredient], measure: Measure) -> [Text] {
+pub spec fn unknown_in(
+  ingredients: [Ingredient],
+  units: Map<Name, Unit>,
+  measure: Measure,
+) -> [Text] {
   ingredients
-    .filter(each => each.moisture < 100 and stated_per_kg(each, measure) is none)
+    .filter(each => each.moisture < 100 and stated_per_kg(each, units, measure) is none)
     .map(each => each.name)
 }
 
 pub spec fn is_known(recipe: Recipe, measure: Measure) -> Bool {
-  is_analysed(recipe.ingredients, measure)
+  is_analysed(recipe.ingredients, recipe.units, measure)
     and stated_loss(recipe, measure) is not none
     and conversion(recipe, measure) is not none
 }
 
-pub spec fn is_analysed(ingredients: [Ingredient], measure: Measure) -> Bool {
+pub spec fn is_analysed(
+  ingredients: [Ingredient],
+  units: Map<Name, Unit>,
+  measure: Measure,
+) -> Bool {
   every each in ingredients {
-    each.moisture == 100 or stated_per_kg(each, measure) is not none
+    each.moisture == 100 or stated_per_kg(each, units, measure) is not none
   }
 }
 
@@ -102,27 +111,31 @@ pub spec fn is_analysed(ingredients: [Ingredient], measure: Measure) -> Bool {
 pub spec fn content(recipe: Recipe, measure: Measure) -> Int {
   claim result >= 0
 
-  mixed = recipe.ingredients.sum(each => brings(each, measure))
+  mixed = recipe.ingredients.sum(each => brings(each, recipe.units, measure))
   kept = 1_000_000 - (stated_loss(recipe, measure) else 0)
   mixed * kept * (conversion(recipe, measure) else 0)
 }
 
-pub spec fn brings(ingredient: Ingredient, measure: Measure) -> Int {
+pub spec fn brings(ingredient: Ingredient, units: Map<Name, Unit>, measure: Measure) -> Int {
   claim result >= 0
 
   if ingredient.moisture == 100 { return 0 }
-  ingredient.kg.units * (stated_per_kg(ingredient, measure) else 0)
+  ingredient.kg.units * (stated_per_kg(ingredient, units, measure) else 0)
 }
 
 // This and the next two are in millionths.
-pub spec fn stated_per_kg(ingredient: Ingredient, measure: Measure) -> Int? {
+pub spec fn stated_per_kg(
+  ingredient: Ingredient,
+  units: Map<Name, Unit>,
+  measure: Measure,
+) -> Int? {
   match measure {
     :dry_weight => 1_000_000 - ingredient.moisture.units
     :energy => if ingredient.kcal is some(kcal) { kcal.units } else { none }
-    :nutrient(name, _) => if ingredient.nutrients.get(name) is some(some(amount)) {
-      amount.units
-    } else {
-      none
+    :nutrient(name, _) => match ingredient.nutrients.get(name) {
+      some(some(amount)) => amount.units
+      none if ingredient.rest_is_zero and units.has(name) => 0
+      else => none
     }
   }
 }

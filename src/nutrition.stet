@@ -59,7 +59,7 @@ pub fn gaps_in(recipe: Recipe, measure: Measure) -> List<Gap> {
 
   var gaps = List<Gap>()
   _ = unit_factor(recipe, measure) catch gap { gaps.push(gap) }
-  _ = mixed_total(recipe.ingredients, measure) catch gap { gaps.push(gap) }
+  _ = mixed_total(recipe.ingredients, recipe.units, measure) catch gap { gaps.push(gap) }
   if cooking_loss(recipe, measure) is none {
     gaps.push(Gap { measure, cause: :unknown_cooking_loss })
   }
@@ -80,27 +80,27 @@ fn cooked_total(recipe: Recipe, measure: Measure) -> Integer {
   }
 
   factor = unit_factor(recipe, measure)
-  mixed = mixed_total(recipe.ingredients, measure)
+  mixed = mixed_total(recipe.ingredients, recipe.units, measure)
   loss = cooking_loss(recipe, measure) else fail Gap { measure, cause: :unknown_cooking_loss }
   mixed.mul_int(million - loss.units).mul_int(factor)
 }
 
-fn mixed_total(ingredients: [Ingredient], measure: Measure) -> Integer {
-  claim succeeds == is_analysed(ingredients, measure)
+fn mixed_total(ingredients: [Ingredient], units: Map<Name, Unit>, measure: Measure) -> Integer {
+  claim succeeds == is_analysed(ingredients, units, measure)
   claim if succeeds {
-    result.value() == ingredients.sum(each => brings(each, measure))
+    result.value() == ingredients.sum(each => brings(each, units, measure))
   }
 
   claim if fails Gap(gap) {
     gap.measure == measure
       and gap.cause is :unknown_in(names)
       and not names.is_empty()
-      and names == unknown_in(ingredients, measure)
+      and names == unknown_in(ingredients, units, measure)
   }
 
   var total = Integer.from_int(0), unknown = List<Text>()
   for ingredient in ingredients {
-    if per_kg(ingredient, measure) is some(amount) {
+    if per_kg(ingredient, units, measure) is some(amount) {
       total = total.add(Integer.from_int(ingredient.kg.units).mul_int(amount.units))
     } else {
       unknown.push(ingredient.name)
@@ -112,12 +112,17 @@ fn mixed_total(ingredients: [Ingredient], measure: Measure) -> Integer {
 }
 
 // Returns none if the value is unknown. Plain water holds nothing, so it needs no analysis.
-fn per_kg(ingredient: Ingredient, measure: Measure) -> Amount? {
+fn per_kg(ingredient: Ingredient, units: Map<Name, Unit>, measure: Measure) -> Amount? {
   if ingredient.is_plain_water() { return 0 }
   match measure {
     :dry_weight => Number.units(million - ingredient.moisture.units)
     :energy => ingredient.kcal
-    :nutrient(name, _) => try ingredient.nutrients.get(name)
+    :nutrient(name, _) => {
+      if ingredient.nutrients.get(name) is some(listed) { return listed }
+
+      // A nutrient with no unit couldn't be written out as 0, so it stays unknown.
+      if ingredient.rest_is_zero and units.has(name) { 0 } else { none }
+    }
   }
 }
 

@@ -65,6 +65,19 @@ test "one unknown value makes the total unknown" {
   expect restated(recipe, protein, :dry_weight) == "300"
 }
 
+test "rest_is_zero makes a nutrient that's left out 0, but not energy or a cooking loss" {
+  var recipe = stew()
+  recipe.ingredients[1] = Ingredient { name: "husks", kg: 40, moisture: 20, rest_is_zero: true }
+  expect restated(recipe, protein, :dry_weight) == "240"
+  expect restated(recipe, protein, :energy) fails Gap {
+    measure: :energy,
+    cause: :unknown_in(["husks"]),
+  }
+
+  _ = recipe.cooking_losses.nutrients.swap_remove("protein")
+  expect restated(recipe, protein, :dry_weight) fails Gap { cause: :unknown_cooking_loss, .. }
+}
+
 test "unknown energy only stops what's stated by energy" {
   var recipe = stew()
   for edit ingredient in recipe.ingredients { ingredient.kcal = none }

@@ -30,7 +30,8 @@ pub table Unit | symbol: Str | micrograms: Int? {
 pub Unit is Json { iu as "IU" }
 
 // Energy and nutrients are per kilogram of the ingredient as it's weighed, with its moisture.
-// A value that's missing or none is unknown, which isn't the same as 0.
+// A value that's none is unknown, which isn't the same as 0. So is a nutrient that's left out,
+// unless `rest_is_zero`.
 pub data Ingredient {
   name: Name,
   kg: Kilograms,
@@ -38,6 +39,7 @@ pub data Ingredient {
   counts_as: Name? = none,  // What a product name may call it, such as "chicken".
   kcal: Amount? = none,
   nutrients: Map<Name, Amount?> = Map(),
+  rest_is_zero: Bool = false,  // It has none of the recipe's nutrients that `nutrients` leaves out.
 }
 
 pub fn Ingredient.is_plain_water(self) -> Bool { @moisture == 100 }

@@ -44,21 +44,21 @@ proof fn is_stated_between(pair: Pair, quantity: Quantity, weight: Int) {
 proof fn analysed_at(pair: Pair, measure: Measure, weight: Int) {
   require 0 <= weight <= pair.total
 
-  claim is_analysed(pair.at(weight).ingredients, measure)
+  claim is_analysed(pair.at(weight).ingredients, pair.batch.recipe.units, measure)
     == every at, each in pair.batch.recipe.ingredients {
       each.moisture == 100
-        or stated_per_kg(each, measure) is not none
+        or stated_per_kg(each, pair.batch.recipe.units, measure) is not none
         or (at == pair.varied and weight == 0)
         or (at == pair.against and weight == pair.total)
     }
 }
 
 // What a milligram of the ingredient adds to the quantity, before cooking.
-spec fn rate(ingredient: Ingredient, quantity: Quantity) -> Int {
+spec fn rate(ingredient: Ingredient, units: Map<Name, Unit>, quantity: Quantity) -> Int {
   is_solid = ingredient.moisture < 100
   match quantity {
     :one => 0
-    :cooked(measure) => if is_solid { stated_per_kg(ingredient, measure) else 0 } else { 0 }
+    :cooked(measure) => if is_solid { stated_per_kg(ingredient, units, measure) else 0 } else { 0 }
     :named(names) => if is_solid and ingredient.counts_as is some(name) and names.has(name) {
       1
     } else {
@@ -68,56 +68,76 @@ spec fn rate(ingredient: Ingredient, quantity: Quantity) -> Int {
   }
 }
 
-spec fn mixed(ingredients: [Ingredient], quantity: Quantity) -> Int {
-  ingredients.sum(each => each.kg.units * rate(each, quantity))
+spec fn mixed(ingredients: [Ingredient], units: Map<Name, Unit>, quantity: Quantity) -> Int {
+  ingredients.sum(each => each.kg.units * rate(each, units, quantity))
 }
 
 proof fn mixed_at(pair: Pair, quantity: Quantity, weight: Int) {
   require 0 <= weight <= pair.total
 
   spec ingredients = pair.batch.recipe.ingredients
+  spec units = pair.batch.recipe.units
   spec varied = ingredients[pair.varied]
   spec against = ingredients[pair.against]
-  claim mixed(pair.at(weight).ingredients, quantity)
-    == mixed(ingredients, quantity)
-      + (weight - varied.kg.units) * (rate(varied, quantity) - rate(against, quantity))
+  claim mixed(pair.at(weight).ingredients, units, quantity)
+    == mixed(ingredients, units, quantity) + (weight - varied.kg.units) * (
+      rate(varied, units, quantity) - rate(against, units, quantity)
+    )
 
   spec rest = pair.total - weight
-  prove mixed(pair.at(weight).ingredients, quantity)
-      == mixed(ingredients, quantity)
-        - varied.kg.units * rate(varied, quantity)
-        - against.kg.units * rate(against, quantity)
-        + weight * rate(varied, quantity)
-        + rest * rate(against, quantity) by {
+  prove mixed(pair.at(weight).ingredients, units, quantity)
+      == mixed(ingredients, units, quantity)
+        - varied.kg.units * rate(varied, units, quantity)
+        - against.kg.units * rate(against, units, quantity)
+        + weight * rate(varied, units, quantity)
+        + rest * rate(against, units, quantity) by {
     if weight > 0 {
-      weighing_changes_one(ingredients, pair.varied, weight, quantity)
+      weighing_changes_one(ingredients, pair.varied, weight, units, quantity)
     }
 
     if weight == 0 {
-      weighing_changes_one(ingredients, pair.against, rest, quantity)
-      leaving_out_one(weighing(ingredients, pair.against, rest), pair.varied, quantity)
+      weighing_changes_one(ingredients, pair.against, rest, units, quantity)
+      leaving_out_one(weighing(ingredients, pair.against, rest), pair.varied, units, quantity)
     } else if rest == 0 {
-      leaving_out_one(weighing(ingredients, pair.varied, weight), pair.against, quantity)
+      leaving_out_one(weighing(ingredients, pair.varied, weight), pair.against, units, quantity)
     } else {
-      weighing_changes_one(weighing(ingredients, pair.varied, weight), pair.against, rest, quantity)
+      weighing_changes_one(
+        weighing(ingredients, pair.varied, weight),
+        pair.against,
+        rest,
+        units,
+        quantity,
+      )
     }
   }
 }
 
-proof fn weighing_changes_one(ingredients: [Ingredient], at: Int, weight: Int, quantity: Quantity) {
+proof fn weighing_changes_one(
+  ingredients: [Ingredient],
+  at: Int,
+  weight: Int,
+  units: Map<Name, Unit>,
+  quantity: Quantity,
+) {
   require 0 <= at < ingredients.size and 0 < weight <= Int.max_value()
 
-  claim mixed(weighing(ingredients, at, weight), quantity)
-    == mixed(ingredients, quantity)
-      - ingredients[at].kg.units * rate(ingredients[at], quantity)
-      + weight * rate(ingredients[at], quantity)
+  claim mixed(weighing(ingredients, at, weight), units, quantity)
+    == mixed(ingredients, units, quantity)
+      - ingredients[at].kg.units * rate(ingredients[at], units, quantity)
+      + weight * rate(ingredients[at], units, quantity)
 }
 
-proof fn leaving_out_one(ingredients: [Ingredient], at: Int, quantity: Quantity) {
+proof fn leaving_out_one(
+  ingredients: [Ingredient],
+  at: Int,
+  units: Map<Name, Unit>,
+  quantity: Quantity,
+) {
   require 0 <= at < ingredients.size
 
-  claim mixed(ingredients.without(at), quantity)
-    == mixed(ingredients, quantity) - ingredients[at].kg.units * rate(ingredients[at], quantity)
+  claim mixed(ingredients.without(at), units, quantity)
+    == mixed(ingredients, units, quantity)
+      - ingredients[at].kg.units * rate(ingredients[at], units, quantity)
 }
 
 // How much of the mix's quantity is left after cooking, in the quantity's own unit.
@@ -129,14 +149,16 @@ spec fn scale(recipe: Recipe, quantity: Quantity) -> Int {
 proof fn amount_is_scaled(recipe: Recipe, quantity: Quantity) {
   require quantity is not :one
 
-  claim amount_of(recipe, quantity) == mixed(recipe.ingredients, quantity) * scale(recipe, quantity)
+  claim amount_of(recipe, quantity)
+    == mixed(recipe.ingredients, recipe.units, quantity) * scale(recipe, quantity)
 }
 
 proof fn amount_at(pair: Pair, quantity: Quantity, weight: Int) {
   require 0 <= weight <= pair.total and quantity is not :one
 
   claim amount_of(pair.at(weight), quantity)
-    == mixed(pair.at(weight).ingredients, quantity) * scale(pair.batch.recipe, quantity)
+    == mixed(pair.at(weight).ingredients, pair.batch.recipe.units, quantity)
+      * scale(pair.batch.recipe, quantity)
 
   amount_is_scaled(pair.at(weight), quantity)
 }

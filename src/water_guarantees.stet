@@ -5,7 +5,7 @@ import ./name_rules { named_weight, weight_without_water }
 import ./naming { Named, NamingRule, check_name, share_percent }
 import ./nutrient_rules { brings, content, is_analysed, is_complete, is_known, meets }
 import ./nutrition { Measure }
-import ./recipe { Amount, Batch, Ingredient, Name, Recipe }
+import ./recipe { Amount, Batch, Ingredient, Name, Recipe, Unit }
 import ./recipe_rules { fits_in_cooked_dry_matter, is_acceptable }
 
 spec fn solids(ingredients: [Ingredient]) -> [Ingredient] {
@@ -22,10 +22,10 @@ spec fn differ_only_in_water(dry: Recipe, wet: Recipe) -> Bool {
     and identical(wet.cooking_losses.nutrients, dry.cooking_losses.nutrients)
 }
 
-proof fn only_solids_nourish(ingredients: [Ingredient], measure: Measure) {
-  claim is_analysed(ingredients, measure) == is_analysed(solids(ingredients), measure)
-  claim ingredients.sum(each => brings(each, measure))
-    == solids(ingredients).sum(each => brings(each, measure))
+proof fn only_solids_nourish(ingredients: [Ingredient], units: Map<Name, Unit>, measure: Measure) {
+  claim is_analysed(ingredients, units, measure) == is_analysed(solids(ingredients), units, measure)
+  claim ingredients.sum(each => brings(each, units, measure))
+    == solids(ingredients).sum(each => brings(each, units, measure))
 }
 
 proof fn water_brings_nothing(dry: Recipe, wet: Recipe, measure: Measure) {
@@ -34,8 +34,8 @@ proof fn water_brings_nothing(dry: Recipe, wet: Recipe, measure: Measure) {
   claim is_known(dry, measure) == is_known(wet, measure)
   claim content(dry, measure) == content(wet, measure)
 
-  only_solids_nourish(dry.ingredients, measure)
-  only_solids_nourish(wet.ingredients, measure)
+  only_solids_nourish(dry.ingredients, dry.units, measure)
+  only_solids_nourish(wet.ingredients, wet.units, measure)
 }
 
 proof fn water_keeps_a_limit(dry: Recipe, wet: Recipe, limit: Limit) {
@@ -188,15 +188,20 @@ pub proof fn a_wetter_recipe_is_accepted(dry: Batch, wet: Recipe, at: Int) {
 
 // `wet` is the same ingredient after it has soaked up water: its weight and its analysis have
 // changed, but not how much it holds of anything else.
-spec fn is_soaked(dry: Ingredient, wet: Ingredient) -> Bool {
+spec fn is_soaked(dry: Ingredient, wet: Ingredient, units: Map<Name, Unit>) -> Bool {
   dry.moisture < 100
     and wet.moisture < 100
     and dry.kg.units * (1_000_000 - dry.moisture.units)
       == wet.kg.units * (1_000_000 - wet.moisture.units)
     and total(dry, dry.kcal) == total(wet, wet.kcal)
     and every name: Text {
-      total(dry, dry.nutrients.get(name) else none) == total(wet, wet.nutrients.get(name) else none)
+      total(dry, figure(dry, units, name)) == total(wet, figure(wet, units, name))
     }
+}
+
+spec fn figure(ingredient: Ingredient, units: Map<Name, Unit>, name: Text) -> Amount? {
+  if ingredient.nutrients.get(name) is some(listed) { return listed }
+  if ingredient.rest_is_zero and units.has(name) { 0 } else { none }
 }
 
 spec fn total(ingredient: Ingredient, per_kg: Amount?) -> Int? {
@@ -206,7 +211,7 @@ spec fn total(ingredient: Ingredient, per_kg: Amount?) -> Int? {
 spec fn soaks_one_ingredient(dry: Recipe, wet: Recipe, at: Int) -> Bool {
   dry.ingredients.get(at) is some(before)
     and wet.ingredients.get(at) is some(after)
-    and is_soaked(before, after)
+    and is_soaked(before, after, dry.units)
     and identical(wet.ingredients, dry.ingredients.with_item_at(at, after))
     and identical(wet, Recipe { ..dry, ingredients: wet.ingredients, batch_kg: wet.batch_kg })
 }
@@ -217,7 +222,8 @@ proof fn soaking_brings_nothing(dry: Recipe, wet: Recipe, at: Int, measure: Meas
   claim is_known(dry, measure) == is_known(wet, measure)
   claim content(dry, measure) == content(wet, measure)
 
-  prove brings(dry.ingredients[at], measure) == brings(wet.ingredients[at], measure)
+  prove brings(dry.ingredients[at], dry.units, measure)
+    == brings(wet.ingredients[at], wet.units, measure)
 }
 
 pub proof fn soaking_never_changes_a_life_stage(dry: Batch, wet: Batch, at: Int, profile: Profile) {
