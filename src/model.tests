@@ -5,7 +5,7 @@ import ./labels { Label, Market, NameClaim, assess, check_label }
 import ./life_stages { Limit, Profile }
 import ./naming { Named, NamingRule }
 import ./nutrition { Measure }
-import ./recipe { Batch, CookingLosses, Ingredient, Number, Percentage, Recipe }
+import ./recipe { Amount, Batch, CookingLosses, Ingredient, Name, Number, Percentage, Recipe }
 import ./report { assessment_text, label_text }
 
 type Small = Int where 0 <= it <= 4
@@ -21,13 +21,15 @@ data Part {
   protein: Quarters,  // Of its dry matter.
   calcium: Small,     // In g/kg, as is zinc.
   zinc: Small,
-  energy: Small,  // In 1000 kcal/kg.
+  energy: Small,   // In 1000 kcal/kg.
+  is_short: Bool,  // It has `rest_is_zero`, and leaves out its zeros.
 }
 
 // The quarters of each that cooking leaves.
 data Kept { dry: Quarters, protein: Quarters, calcium: Quarters, zinc: Quarters, energy: Quarters }
 
-type Unknown = zinc_value | zinc_loss | energy_value
+// `zinc_left_out` is of the last part, and isn't unknown if that part is short.
+type Unknown = zinc_value | zinc_left_out | zinc_loss | energy_value
 data Food { first: Part, rest: List<Part>, water_kg: Small, kept: Kept, unknown: Unknown? }
 
 fn Food.parts(self) -> List<Part> { [@first] + @rest }
@@ -35,17 +37,21 @@ fn Food.parts(self) -> List<Part> { [@first] + @rest }
 fn percent(quarters: Int) -> Percentage { Percentage(25 * quarters) }
 
 fn Part.ingredient(self) -> Ingredient {
+  var nutrients: Map<Name, Amount?> = Map.of_pairs([
+    ("protein", Number(62_500 * @dry * @protein)),
+    ("calcium", Number(@calcium)),
+    ("zinc", Number(1000 * @zinc)),
+  ])
+
+  if @is_short { nutrients.retain((_, amount) => amount != 0) }
   Ingredient {
     name: "part",
     kg: Number(@kg),
     moisture: percent(4 - @dry),
     counts_as: if @meat is some(meat) { meat.name } else { none },
     kcal: Number(1000 * @energy),
-    nutrients: Map.of_pairs([
-      ("protein", Number(62_500 * @dry * @protein)),
-      ("calcium", Number(@calcium)),
-      ("zinc", Number(1000 * @zinc)),
-    ]),
+    nutrients,
+    rest_is_zero: @is_short,
   }
 }
 
@@ -64,6 +70,7 @@ fn Food.recipe(self) -> Recipe {
 
   match @unknown {
     some(:zinc_value) => ingredients[@rest.size].nutrients["zinc"] = none
+    some(:zinc_left_out) => _ = ingredients[@rest.size].nutrients.swap_remove("zinc")
     some(:zinc_loss) => losses.nutrients["zinc"] = none
     some(:energy_value) => ingredients[0].kcal = none
     none => {}
@@ -88,6 +95,10 @@ type Thing = calcium | zinc | dry | energy
 fn Food.holds(self, thing: Thing) -> Int? {
   match (thing, @unknown) {
     (:zinc, some(:zinc_value | :zinc_loss)) | (:energy, some(:energy_value)) => none
+    (:zinc, some(:zinc_left_out)) => {
+      if not @parts()[@rest.size].is_short { return none }
+      @parts()[..@rest.size].sum(part => part.kg * part.zinc * @kept.zinc * 4)
+    }
     (:calcium, _) => @parts().sum(part => part.kg * part.calcium * @kept.calcium * 4)
     (:zinc, _) => @parts().sum(part => part.kg * part.zinc * @kept.zinc * 4)
     (:energy, _) => @parts().sum(part => part.kg * part.energy * @kept.energy * 4)
