@@ -20,7 +20,7 @@ proof fn ends_decide(pair: Pair, more: Term, less: Term, weight: Int) {
   claim if weight == pair.total { found == last }
 
   is_stated_between(pair, more.quantity, weight)
-  is_stated_between(pair, less.quantity, weight)
+  is_stated_between(pair, less.quantity, weight)  // Either side may be the unknown one.
   is_straight(pair, more.quantity, weight)
   is_straight(pair, less.quantity, weight)
   prove is_on_line(found, first, last, weight, pair.total)

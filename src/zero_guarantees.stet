@@ -197,8 +197,6 @@ proof fn the_labels_agree(short: Recipe, full: Recipe, market: Market, label: La
     the_weights_agree(short.ingredients, full.ingredients, short.units, wanted.named)
     prove every name in wanted.named {
       named_weight(short.ingredients, [name]) == named_weight(full.ingredients, [name])
-    } by {
-      the_weights_agree(short.ingredients, full.ingredients, short.units, [name])
     }
   }
 
