@@ -51,10 +51,17 @@ Both files are JSON. Percents may have four decimal places, and other numbers si
 | `species` | Chooses the market's profiles. |
 | `batch_kg` | The weight at mixing. |
 | `units` | The unit of each nutrient in the analyses: `g`, `mg`, `mcg` or `IU`. |
-| `ingredients` | Each has a `name`, `kg` and `moisture` (percent), and `kcal` and `nutrients` per kg as weighed. `counts_as` is what a product name may call it. Plain water has a moisture of 100, and needs no analysis. |
+| `ingredients` | Each has a `name`, `kg` and `moisture` (percent), and `kcal` and `nutrients` per kg as weighed. `counts_as` is what a product name may call it. Plain water has a moisture of 100, and needs no analysis. `rest_is_zero` lets an analysis leave out its zeros. |
 | `cooking_losses` | The percent that cooking removes of the `water`, `dry_matter`, `energy` and each of the `nutrients`. |
 
 Energy, a nutrient or the loss of either is unknown if it's missing or `null`. That isn't the same as 0.
+
+An ingredient with `"rest_is_zero": true` is read as having 0 of each nutrient in `units` that its `nutrients` leaves out, so that may be empty or missing:
+
+    {"name": "limestone", "kg": 5, "moisture": 0, "kcal": 0,
+     "nutrients": {"calcium": 380}, "rest_is_zero": true}
+
+The field speaks for that ingredient's nutrients alone. One that's listed as `null` is still unknown, and so is a missing `kcal` or cooking loss. It's `false` by default, and any value but `true` or `false` is refused. It changes nothing on plain water. In code, it's the `Ingredient`'s field of the same name.
 
 | [A market](sample/market.json) | |
 |-|-|
@@ -104,7 +111,7 @@ These hold for every input, in exact arithmetic. They take the figures and names
 - A life stage is permitted exactly when the cooked food meets all of its minimums, maximums and ratios, with no rounding.
 - Its blockers are exactly the limits that it misses, and each one's reason is true: the figure and the bound, or why there's no figure. A list of ingredients with an unknown value has all of them, and no others.
 - An all-stages claim passes exactly when the species has life stages listed, and every one passes.
-- A life stage is never permitted if a value or a cooking loss that one of its limits needs is unknown. Plain water's values are always taken as 0.
+- A life stage is never permitted if a value or a cooking loss that one of its limits needs is unknown. Plain water's values are always taken as 0. A nutrient that any other ingredient leaves out is unknown, unless that ingredient has `rest_is_zero`, and a `null` is unknown even then.
 
 **Names** ([src/name_rules.stet](src/name_rules.stet))
 - A name is permitted exactly when its ingredients are present, have the rule's shares, and are in order if the rule asks.
@@ -136,6 +143,10 @@ These hold for every input, in exact arithmetic. They take the figures and names
 - A recipe is still accepted after water is added to a line of plain water, or as a new line with no analysis, if its batch weight goes up by as much.
 - Water that's soaked into an ingredient never changes a life stage's verdict, if both recipes are accepted and the new analysis gives exactly the same totals. It does count toward that ingredient's share.
 
+**Zeros that are left out** ([src/zero_guarantees.stet](src/zero_guarantees.stet))
+- A recipe that uses `rest_is_zero` is accepted exactly if the one with those zeros written out is. The two have the same figures and the same unknowns, miss the same limits, and get the same labels permitted.
+- For each pair of ingredients, `adjust` gives both the same range, or gives neither one.
+
 **The command** ([src/main.stet](src/main.stet), [src/report.stet](src/report.stet))
 - Once the options are read, `label` only exits with 0 if every claim in them was checked, and the label is permitted.
 - Once the options are read, `adjust` prints the text for the library's answers, and then exits with 0 exactly if one is a range.
@@ -145,6 +156,7 @@ These hold for every input, in exact arithmetic. They take the figures and names
 - Reading the JSON and the options. That includes refusing a second `--stage` or `--style`, and that the files which were named are the ones that are checked.
 - The rest of the printed text: that each verdict is printed, in order and beside its own subject, the product's name, the wording and rounding of the reasons, the table of nutrients, and the cooked weight and moisture.
 - For `adjust`: its printed lines and their order, the verdicts on the weights beyond a range, that two clashing requirements are the ones that need the most and allow the least, that a reason names all of its unknowns, and that absence is all that's said of a name.
+- That leaving out zeros changes nothing else in an answer, such as which reason is given, or the printed text. Whole answers are compared on generated recipes.
 - Which spellings count as one name: those that differ only in case, spacing, invisible characters or how an accent is encoded.
 - That a market's life stages and wordings can't give a report two verdicts on the same words, and that a nutrient's name can't pass for a verdict.
 - The other exit codes, and the reason that's given for refusing a recipe or a species, with its figure or name.
