@@ -102,10 +102,16 @@ pub fn is_chicken_dinner_for_puppies(recipe_json: Str, market_json: Str) -> Bool
 `labels.assess` gives the report's verdicts, each with its `blockers` as data. `nutrition.restate` gives one nutrient as an exact fraction. `adjustments.adjust(batch, market, label, Request { against: "brown rice" })`, in [src/adjustments.stet](src/adjustments.stet), gives each range, or the reasons for having none, as data.
 
 ## What's proved
-These hold for every input, in exact arithmetic. They take the figures and names of accepted files as true. `Batch.new`, `assess` and `check_label` are also proved never to panic, short of running out of memory.
+These hold for every input, in exact arithmetic. They take the figures and names of accepted files as true. Apart from the last group, they're about the library's answers, and not about reading the files or printing. `Batch.new`, `assess` and `check_label` are also proved never to panic, short of running out of memory.
 
 **Recipes** ([src/recipe_rules.stet](src/recipe_rules.stet))
-- A recipe is accepted exactly when its weights sum to the batch weight, each nutrient has a unit and fits in its ingredient's dry matter, its plain water holds nothing, nothing with more than 96% moisture has a `counts_as`, each `counts_as` is spelled one way, and the cooked food has dry matter, no known nutrient that outweighs it, and no known energy outside 1,000 to 10,000 kcal per kg of it. Nothing else can be assessed.
+- Only an accepted recipe can be assessed, and a recipe is accepted exactly when all of these hold:
+  - Its weights sum to the batch weight.
+  - Each nutrient in an analysis has a unit, and weighs no more than that ingredient's dry matter.
+  - Its plain water holds nothing, and nothing with more than 96% moisture has a `counts_as`.
+  - Each `counts_as` is spelled one way (see Spelling, below).
+  - The cooked food has dry matter, and no known nutrient outweighs it.
+  - The cooked food's energy, if it's known, is 1,000 to 10,000 kcal per kg dry weight.
 
 **Life stages** ([src/nutrient_rules.stet](src/nutrient_rules.stet))
 - A life stage is permitted exactly when the cooked food meets all of its minimums, maximums and ratios, with no rounding.
@@ -118,15 +124,15 @@ These hold for every input, in exact arithmetic. They take the figures and names
 - Each blocker is true of the ingredients that it names, with the right share and minimum. Every absent ingredient is listed. If none is absent, so is every share that's short and every pair of neighbours that's out of order.
 
 **Assessments and labels** ([src/labels.stet](src/labels.stet))
-- `assess` gives such a verdict for each life stage of the species, and for each thing that an ingredient counts as under each naming rule, and no others.
+- `assess` gives a verdict on each life stage of the species, and on each `counts_as` under each naming rule, and no others.
 - `check_label` gives one for each claim on the label, and permits it exactly when all of them pass.
-- They fail if the market has a list of species that lacks a profile's or the recipe's. Otherwise they only fail if it has no profile or naming rule for what they need.
+- Both fail if the market lists its species, and a profile or the recipe is for another. Otherwise they only fail if it has no profile or naming rule for what they need.
 
 **Adjusting** ([src/adjust_rules.stet](src/adjust_rules.stet), [src/guarantees.stet](src/guarantees.stet))
 - At each tried weight in a range, the recipe is accepted and `check_label` permits the label. At any other tried weight, or at all of them if there's no range, it's refused or blocked. Both ends of a range are tried weights, and the other ingredient has the rest of the pair's total.
 - Each reason for having no range is about one of the label's requirements, and is true: no tried weight meets it, or its weight is the least or the greatest tried one that does. Each unknown that it names is real, and is needed by that limit.
-- The reasons are either every requirement that no tried weight meets, or if there are none, two that no tried weight meets together. A name's shares and order may be left out if one of its ingredients is always absent.
-- `adjust` answers for just the ingredients that it's asked to vary. It fails exactly if `check_label` would, if a name isn't that of one ingredient alone, or if there's nothing else to vary. It isn't proved never to panic.
+- The reasons list every requirement that no tried weight meets. If each can be met alone, they give two that can't be met together. A name's shares and order may be left out if one of its ingredients is always absent.
+- `adjust` answers for just the ingredients that it's asked to vary. It fails in just three cases: `check_label` would fail, `against` or `vary` doesn't name exactly one ingredient, or there's nothing else to vary. It isn't proved never to panic.
 
 **Slips** ([src/guarantees.stet](src/guarantees.stet))
 - A food that gets a verdict has dry matter, and no nutrient is ever stated at more than 1,000 g per kg of it.
@@ -135,7 +141,9 @@ These hold for every input, in exact arithmetic. They take the figures and names
 - If a market lists its species, `assess` and `check_label` give no verdict while a profile or the recipe is for another.
 
 **Spelling** ([src/guarantees.stet](src/guarantees.stet))
-- No life stage is left out of an all-stages claim, and no ingredient out of a permitted name's weights, for being spelled `Dog` in one place and `dog` in another. A real misspelling, such as `dgo`, is taken for something else, unless it's a species that the market's list lacks.
+- Two spellings that the program takes for one name never leave a life stage out of an all-stages claim, or an ingredient out of a permitted name's weights. Which spellings those are is only tested: they differ just in case, spacing, invisible characters or how an accent is encoded, like `Dog` and `dog`. It misses some capitals, such as the Turkish `KEDİ` for `kedi`.
+- This doesn't cover a real misspelling, such as `dgo`. That's taken for something else, unless it's a species that the market's list lacks.
+- Nor does it cover nutrients. If `units` has both `calcium` and `Calcium`, they're two nutrients, and an ingredient with `rest_is_zero` that lists one has 0 of the other.
 
 **Water** ([src/water_guarantees.stet](src/water_guarantees.stet))
 - Two accepted recipes that differ only in their plain water, on any number of lines, get the same verdict on each limit, each life stage and all stages. They have the same shares without water.
@@ -149,7 +157,7 @@ These hold for every input, in exact arithmetic. They take the figures and names
 
 **The command** ([src/main.stet](src/main.stet), [src/report.stet](src/report.stet))
 - Once the options are read, `label` only exits with 0 if every claim in them was checked, and the label is permitted.
-- Once the options are read, `adjust` prints the text for the library's answers, and then exits with 0 exactly if one is a range.
+- `adjust` exits with 0 exactly if it finds a range. It's proved that the right code is chosen for the answers that are printed. Passing the options to the library, and exiting with that code, are only tested.
 - The word "permitted" or "blocked" is the library's verdict, for the label, a name, a life stage and all life stages. A blocked name or life stage always has a reason under it, as does the line for all life stages.
 
 ## What's only tested
@@ -157,7 +165,6 @@ These hold for every input, in exact arithmetic. They take the figures and names
 - The rest of the printed text: that each verdict is printed, in order and beside its own subject, the product's name, the wording and rounding of the reasons, the table of nutrients, and the cooked weight and moisture.
 - For `adjust`: its printed lines and their order, the verdicts on the weights beyond a range, that two clashing requirements are the ones that need the most and allow the least, that a reason names all of its unknowns, and that absence is all that's said of a name.
 - That leaving out zeros changes nothing else in an answer, such as which reason is given, or the printed text. Whole answers are compared on generated recipes.
-- Which spellings count as one name: those that differ only in case, spacing, invisible characters or how an accent is encoded.
 - That a market's life stages and wordings can't give a report two verdicts on the same words, and that a nutrient's name can't pass for a verdict.
 - The other exit codes, and the reason that's given for refusing a recipe or a species, with its figure or name.
 
