@@ -809,3 +809,46 @@ test "a nutrient with no unit gets the same reasons as with the zeros written ou
     expect adjusted(short_sample(), options) == written
   })
 }
+
+// Every command refuses the files.
+fn expect_refusal_by_all(options: Str, message: Str) {
+  expect_refusal(options, message)
+  expect run_command("adjust r m {options} --against water") == refusal(message)
+}
+
+// The sample, with 5 kg of its water swapped for this limestone.
+fn with_limestone(ingredient: Str) -> Text {
+  recipe_json.replace(`{"name": "water", "kg": 410`, ingredient + `, {"name": "water", "kg": 405`)
+}
+
+fn two_nutrient_spellings(one: Str, other: Str) -> Text {
+  "r: a nutrient is written as \"{one}\" and as \"{other}\", so spell it one way"
+}
+
+test "a second spelling of calcium can't hide it from a maximum" with scenarios {
+  spelled = each("Calcium", "calcium ")
+  zeros = `, "protein": 0, "fat": 0, "calcium": 0, "phosphorus": 0, "thiamine": 0, "vitamin D": 0, "DHA": 0}`
+  short = limestone.replace("calcium", spelled)
+  ingredient = each(short, short.replace(`}, "rest_is_zero": true`, zeros))
+  units = each("\"DHA\": \"g\", \"{spelled}\": \"g\"", `"DHA": "g"`)
+  with_tool(() => {
+    write_file("r", with_limestone(ingredient).replace(`"DHA": "g"`, units))
+    expect_refusal_by_all("--stage adult", two_nutrient_spellings("calcium", spelled))
+
+    write_file("r", with_limestone(limestone))
+    result = run_command("label r m --stage adult")
+    expect result.exit_code == 1
+    expect result.stdout.contains("is 26.475 g per kg")
+      and result.stdout.contains("is 2.181 g per g")
+  })
+}
+
+test "nor can one hide a cooking loss, though some other nutrient's is ignored" with scenarios {
+  with_tool(() => {
+    write_file("r", recipe_json.replace(`"DHA": 10}`, `"DHA": 10, "Thiamine": 95}`))
+    expect_refusal_by_all("--stage adult", two_nutrient_spellings("thiamine", "Thiamine"))
+
+    write_file("r", recipe_json.replace(`"DHA": 10}`, `"DHA": 10, "zinc": 95}`))
+    expect run_command("label r m --stage adult").exit_code == 0
+  })
+}
