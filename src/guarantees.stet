@@ -56,6 +56,17 @@ pub proof fn a_name_skips_no_ingredient(batch: Batch, rule: NamingRule, named: N
   claim if check_name(batch, rule, named) returns verdict { not verdict.is_permitted() }
 }
 
+// A limit never passes while an analysis or a cooking loss has one of its nutrients under another
+// spelling, whose figure would be left out.
+pub proof fn a_limit_skips_no_figure(batch: Batch, limit: Limit, needed: Name, other: Name) {
+  require needed == limit.nutrient or (limit.per is :nutrient(base, _) and needed == base)
+  require reading(other) == reading(needed) and other != needed
+  require batch.recipe.cooking_losses.nutrients.has(other)
+    or any each in batch.recipe.ingredients { each.nutrients.has(other) }
+
+  claim if check_limit(batch, limit) returns problem { problem is not none }
+}
+
 // Verdicts are only given on a Batch. Each has dry matter, and a kilogram of that never holds more
 // than 1,000 g of anything.
 pub proof fn only_a_food_that_can_exist_is_judged(batch: Batch, nutrient: Name) {
