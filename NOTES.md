@@ -12,7 +12,7 @@ None.
 6. A food is never named after an ingredient that it lacks, or has less of than the naming rule asks.
 7. Every claim that's blocked says which nutrient or ingredient blocks it, and what it says is true.
 8. Every claim that the command is given is checked, or the call is refused.
-9. A name's case or spacing never hides a life stage or an ingredient from a verdict.
+9. A second spelling never hides a nutrient's figure, an ingredient or a life stage from a verdict.
 10. No verdict is given on a cooked food that has no dry matter, more of a nutrient than dry matter, or a known energy outside 1,000 to 10,000 kcal per kg dry weight. Rounding never decides.
 11. An ingredient with more than 96% moisture never earns a name.
 12. In a market that lists its species, no profile is for a species outside the list, or the market is refused.
@@ -38,7 +38,8 @@ None.
 - A ratio to a nutrient that the food has none of is blocked, even if it's only a minimum.
 - Energy comes from the analyses, and is never estimated from protein and fat.
 - Plain water holds nothing, even where its analysis says `null`.
-- Names of nutrients, species, stages, styles and ingredients match exactly, including their case. So a file is refused if it spells one species, one species' life stage, one style or one `counts_as` in two ways that differ only in case, spacing, invisible characters or how an accent is encoded.
+- Names of nutrients, species, stages, styles and ingredients match exactly, including their case. So a file is refused if it spells one of a recipe's nutrients, one species, one species' life stage, one style or one `counts_as` in two ways that differ only in case, spacing, invisible characters or how an accent is encoded.
+- A market's nutrients aren't checked for second spellings. A limit on one that the recipe spells another way is blocked, as it has no analysis.
 - An ingredient counts as at most one thing, and ingredients that count as the same thing add up. A name can't list one twice.
 - If a named ingredient is absent, the name's blockers list only what's absent, and not the shares or the order.
 - A rule with a minimum share of 0, as for a flavour, still needs the ingredient to be present.

@@ -109,7 +109,7 @@ These hold for every input, in exact arithmetic. They take the figures and names
   - Its weights sum to the batch weight.
   - Each nutrient in an analysis has a unit, and weighs no more than that ingredient's dry matter.
   - Its plain water holds nothing, and nothing with more than 96% moisture has a `counts_as`.
-  - Each `counts_as` is spelled one way (see Spelling, below).
+  - Each `counts_as` is spelled one way, and so is each nutrient among the units, analyses and cooking losses (see Spelling, below).
   - The cooked food has dry matter, and no known nutrient outweighs it.
   - The cooked food's energy, if it's known, is 1,000 to 10,000 kcal per kg dry weight.
 
@@ -141,9 +141,8 @@ These hold for every input, in exact arithmetic. They take the figures and names
 - If a market lists its species, `assess` and `check_label` give no verdict while a profile or the recipe is for another.
 
 **Spelling** ([src/guarantees.stet](src/guarantees.stet))
-- Two spellings that the program takes for one name never leave a life stage out of an all-stages claim, or an ingredient out of a permitted name's weights. Which spellings those are is only tested: they differ just in case, spacing, invisible characters or how an accent is encoded, like `Dog` and `dog`. It misses some capitals, such as the Turkish `KEDİ` for `kedi`.
+- Two spellings that the program takes for one name never leave a life stage out of an all-stages claim, an ingredient out of a permitted name's weights, or a figure or a cooking loss out of a limit that passes. Which spellings those are is only tested: they differ just in case, spacing, invisible characters or how an accent is encoded, like `Dog` and `dog`. It misses some capitals, such as the Turkish `KEDİ` for `kedi`.
 - This doesn't cover a real misspelling, such as `dgo`. That's taken for something else, unless it's a species that the market's list lacks.
-- Nor does it cover nutrients. If `units` has both `calcium` and `Calcium`, they're two nutrients, and an ingredient with `rest_is_zero` that lists one has 0 of the other.
 
 **Water** ([src/water_guarantees.stet](src/water_guarantees.stet))
 - Two accepted recipes that differ only in their plain water, on any number of lines, get the same verdict on each limit, each life stage and all stages. They have the same shares without water.

@@ -3,7 +3,8 @@ import json { Json }
 import ./fraction { Fraction }
 import ./nutrition { known_total }
 import ./recipe_rules {
-  has_possible_analysis, is_acceptable, is_possible_once_cooked, spells_each_thing_one_way,
+  has_possible_analysis, is_acceptable, is_possible_once_cooked, mentions,
+  spells_each_nutrient_one_way, spells_each_thing_one_way,
 }
 import ./spelling { find_two_spellings }
 
@@ -77,6 +78,7 @@ pub type RecipeError =
   | water_is_not_plain(ingredient: Text)
   | too_wet_to_name(ingredient: Text)
   | spelled_two_ways(Text, Text)
+  | nutrient_spelled_two_ways(Text, Text)
   | no_dry_matter
   | more_than_cooked_dry_matter(nutrient: Text)
   | energy_out_of_range(kcal_per_kg_dry: Fraction)
@@ -97,6 +99,8 @@ pub RecipeError is Shown {
         "{ingredient} is more than {max_named_moisture}% moisture, so it can't have a counts_as"
       :spelled_two_ways(one, other) =>
         "ingredients count as \"{one}\" and as \"{other}\", so spell them one way"
+      :nutrient_spelled_two_ways(one, other) =>
+        "a nutrient is written as \"{one}\" and as \"{other}\", so spell it one way"
       :no_dry_matter => "the cooked food has no dry matter"
       :more_than_cooked_dry_matter(nutrient) =>
         "the cooked food has more {nutrient} than dry matter, so check the cooking losses"
@@ -126,6 +130,9 @@ pub fn Batch.new(take recipe: Recipe) -> Batch {
 
   sum = total_kg(recipe.ingredients)
   if sum != recipe.batch_kg { fail RecipeError.weights_differ(sum, recipe.batch_kg) }
+
+  // This is before the analyses' checks, so that nobody is told to give a second spelling a unit.
+  check_nutrient_spelling(recipe)
   for ingredient in recipe.ingredients { check_analysis(ingredient, recipe.units) }
   check_spelling(recipe.ingredients)
   check_cooked_food(recipe)
@@ -169,6 +176,35 @@ fn check_spelling(ingredients: [Ingredient]) {
   if find_two_spellings(ingredients.filter_map(each => each.counts_as)) is some((one, other)) {
     fail RecipeError.spelled_two_ways(one, other)
   }
+}
+
+// A figure under a second spelling would be left out of the nutrient's total.
+fn check_nutrient_spelling(recipe: Recipe) {
+  claim succeeds == spells_each_nutrient_one_way(recipe)
+
+  if find_two_spellings(nutrient_names(recipe)) is some((one, other)) {
+    fail RecipeError.nutrient_spelled_two_ways(one, other)
+  }
+}
+
+// Each name comes once, since most are in every analysis and a reading is slow to work out.
+fn nutrient_names(recipe: Recipe) -> List<Text> {
+  claim every name: Text { result.has(name) == mentions(recipe, name) }
+
+  var names = Set<Text>()
+  names.extend(recipe.units.keys())
+  for at, ingredient in recipe.ingredients {
+    invariant every name: Text {
+      names.has(name)
+        == (recipe.units.has(name)
+          or any done in recipe.ingredients[..at] { done.nutrients.has(name) })
+    }
+
+    names.extend(ingredient.nutrients.keys())
+  }
+
+  names.extend(recipe.cooking_losses.nutrients.keys())
+  names.keys()
 }
 
 fn check_cooked_food(recipe: Recipe) {

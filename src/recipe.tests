@@ -25,6 +25,21 @@ test "every analysed nutrient needs a unit" {
   expect Batch(recipe) fails RecipeError.no_unit("brown rice", "zinc")
 }
 
+test "a nutrient is spelled one way, even where it has no figure or no unit" {
+  var recipe = stew()
+  match each(0..3) {
+    0 => recipe.units["Protein"] = :g
+    1 => recipe.ingredients[1].nutrients["Protein"] = none
+    else => recipe.cooking_losses.nutrients["Protein"] = none
+  }
+
+  expect Batch(recipe) fails RecipeError.nutrient_spelled_two_ways("protein", "Protein")
+
+  recipe = stew()
+  for name in ["zinc", "Zinc"] { recipe.cooking_losses.nutrients[name] = 0 }
+  expect Batch(recipe) fails RecipeError.nutrient_spelled_two_ways("zinc", "Zinc")
+}
+
 test "a nutrient may be all of the dry matter, but no more" {
   var recipe = stew()
   recipe.ingredients[0].nutrients["protein"] = 300

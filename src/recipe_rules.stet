@@ -8,6 +8,7 @@ pub spec fn is_acceptable(recipe: Recipe) -> Bool {
   recipe.ingredients.sum(each => each.kg.units) == recipe.batch_kg.units
     and every each in recipe.ingredients { has_possible_analysis(each, recipe.units) }
     and spells_each_thing_one_way(recipe.ingredients)
+    and spells_each_nutrient_one_way(recipe)
     and is_possible_once_cooked(recipe)
 }
 
@@ -36,6 +37,22 @@ pub spec fn spells_each_thing_one_way(ingredients: [Ingredient]) -> Bool {
       }
     }
   }
+}
+
+pub spec fn spells_each_nutrient_one_way(recipe: Recipe) -> Bool {
+  every one: Text {
+    every other: Text {
+      if mentions(recipe, one) and mentions(recipe, other) and reading(one) == reading(other) {
+        one == other
+      }
+    }
+  }
+}
+
+pub spec fn mentions(recipe: Recipe, nutrient: Text) -> Bool {
+  recipe.units.has(nutrient)
+    or recipe.cooking_losses.nutrients.has(nutrient)
+    or any each in recipe.ingredients { each.nutrients.has(nutrient) }
 }
 
 pub spec fn has_possible_analysis(ingredient: Ingredient, units: Map<Name, Unit>) -> Bool {
