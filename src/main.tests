@@ -852,3 +852,51 @@ test "nor can one hide a cooking loss, though some other nutrient's is ignored" 
     expect run_command("label r m --stage adult").exit_code == 0
   })
 }
+
+// The sample, whose thigh and liver count as these. They're in the text of JSON.
+fn chicken_counting_as(thigh: Str, liver: Str) -> Text {
+  recipe_json
+    .replace(`"chicken", "kcal": 1700`, "\"{thigh}\", \"kcal\": 1700")
+    .replace(`"chicken", "kcal": 1150`, "\"{liver}\", \"kcal\": 1150")
+}
+
+test "Turkish or Greek capitals, or a control character, can't hide an ingredient" with scenarios {
+  (thigh, liver) = each(
+    ("PİLİÇ", "piliç"),
+    ("SIĞIR", "sığır"),
+    ("ΚΟΤΟΠΟΥΛΟ", "κοτόπουλο"),
+    (`chicken\u0000`, "chicken"),
+  )
+
+  with_tool(() => {
+    write_file("r", chicken_counting_as(thigh, liver))
+    result = run_command("label r m --named rice --named {liver} --style dinner")
+    expect result.exit_code == 2 and result.stdout == ""
+    expect result.stderr.ends_with("and as \"{liver}\", so spell them one way\n")
+  })
+}
+
+test "nor can they hide a life stage" with scenarios {
+  (other, usual) = each(("KEDİ", "kedi"), ("ΣΚΥΛΟΣ", "σκύλος"), (`dog\u007f`, "dog"))
+  market = misspell_large_breeds(market_listing(none)).replace("dog", usual)
+  with_tool(() => {
+    write_file("r", recipe_json.replace("dog", usual))
+    write_file("m", market.replace("\"{usual}s\"", "\"{other}\""))
+    expect_refusal_by_all("--all-stages", `m: "profiles": spells one species in two ways`)
+  })
+}
+
+test "other accents still tell pineapple from coconut" with scenarios {
+  with_tool(() => {
+    write_file("r", chicken_counting_as("dứa", "dừa"))
+    expect run_command("label r m --named rice --named dừa --style dinner").exit_code == 0
+  })
+}
+
+test "a name with nothing visible is blank" with scenarios {
+  name = each(`"\u00ad"`, `"\u200e"`, `"\u0000 \u007f"`)
+  with_tool(() => {
+    write_file("r", recipe_json.replace(`"rice"`, name))
+    expect_refusal_by_all("--stage adult", `r: "ingredients[2].counts_as": can't be blank`)
+  })
+}
