@@ -38,7 +38,9 @@ None.
 - A ratio to a nutrient that the food has none of is blocked, even if it's only a minimum.
 - Energy comes from the analyses, and is never estimated from protein and fat.
 - Plain water holds nothing, even where its analysis says `null`.
-- Names of nutrients, species, stages, styles and ingredients match exactly, including their case. So a file is refused if it spells one of a recipe's nutrients, one species, one species' life stage, one style or one `counts_as` in two ways that differ only in case, spacing, invisible characters or how an accent is encoded.
+- Names of nutrients, species, stages, styles and ingredients match exactly, including their case. So a file is refused if it spells one of a recipe's nutrients, one species, one species' life stage, one style or one `counts_as` in two ways. README.md says what a second spelling is.
+- The invisible characters are white space, control characters and those that Unicode lets a font ignore. Any other is visible, even the Braille pattern with no dots.
+- Every mark on a Greek letter is taken for an accent, except the iota subscript, which reads as the iota that it is in capitals.
 - A market's nutrients aren't checked for second spellings. A limit on one that the recipe spells another way is blocked, as it has no analysis.
 - An ingredient counts as at most one thing, and ingredients that count as the same thing add up. A name can't list one twice.
 - If a named ingredient is absent, the name's blockers list only what's absent, and not the shares or the order.

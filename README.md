@@ -76,6 +76,8 @@ Each of these gets exit code 2, a reason and no verdicts, and the library refuse
 - **A food that can't exist.** After cooking it has no dry matter, as with plain water alone, or a nutrient weighs more than the dry matter, whether or not a profile limits it. Each nutrient is taken alone. Those that are unknown or in IU aren't checked.
 - **Broth as meat.** An ingredient with more than 96% moisture has a `counts_as`. Without one, broth is an ordinary ingredient, and isn't plain water.
 - **A misspelled species.** The market lists its species, and a profile's or the recipe's isn't exactly one of them. That goes even for a label with only a name.
+- **A second spelling.** A recipe spells one `counts_as` in two ways, or one nutrient anywhere among its units, analyses and cooking losses. Or a market does so with a species, one species' life stage, a style or a wording. Two spellings differ only in case, spacing, invisible or control characters, or how an accent is encoded. I, İ, ı and i are one letter, and accents on Greek letters are ignored. Other accents tell names apart.
+- **A blank name.** It has nothing visible.
 
 A wrong figure that's inside these limits is still believed. So is a `counts_as`, and so is a species in a market with no list, where all stages for `dog` skips a profile for `dogs`.
 
@@ -141,7 +143,7 @@ These hold for every input, in exact arithmetic. They take the figures and names
 - If a market lists its species, `assess` and `check_label` give no verdict while a profile or the recipe is for another.
 
 **Spelling** ([src/guarantees.stet](src/guarantees.stet))
-- Two spellings that the program takes for one name never leave a life stage out of an all-stages claim, an ingredient out of a permitted name's weights, or a figure or a cooking loss out of a limit that passes. Which spellings those are is only tested: they differ just in case, spacing, invisible characters or how an accent is encoded, like `Dog` and `dog`. It misses some capitals, such as the Turkish `KEDİ` for `kedi`.
+- Two spellings that the program takes for one name never leave a life stage out of an all-stages claim, an ingredient out of a permitted name's weights, or a figure or a cooking loss out of a limit that passes. Which spellings those are is only tested.
 - This doesn't cover a real misspelling, such as `dgo`. That's taken for something else, unless it's a species that the market's list lacks.
 
 **Water** ([src/water_guarantees.stet](src/water_guarantees.stet))

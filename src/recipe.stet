@@ -6,7 +6,7 @@ import ./recipe_rules {
   has_possible_analysis, is_acceptable, is_possible_once_cooked, mentions,
   spells_each_nutrient_one_way, spells_each_thing_one_way,
 }
-import ./spelling { find_two_spellings }
+import ./spelling { find_two_spellings, is_visible }
 
 // Every number has a fixed count of decimal places, so that all the arithmetic on them is exact.
 pub type Number = Decimal(6)
@@ -18,7 +18,7 @@ pub type Percent = Percentage where 0 <= it <= 100
 // The `units` in 1 of a Number, and also in 100 of a Percent.
 pub const million = 1_000_000
 
-pub type Name = Text where not it.is_blank(), "can't be blank"
+pub type Name = Text where it.chars.any(is_visible), "can't be blank"
 
 // An international unit has no fixed mass, since that depends on the nutrient's chemical form.
 pub table Unit | symbol: Str | micrograms: Int? {

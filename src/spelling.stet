@@ -1,17 +1,39 @@
 // Names are matched exactly, so two that a person would take for one mustn't both be in use.
 import unicode
 
+pub fn is_visible(c: Char) -> Bool {
+  not c.is_space() and not unicode.is_default_ignorable(c) and unicode.category(c) is not :control
+}
+
 // Two names have the same reading if they differ only in case, spacing, invisible characters or the
-// way that an accent is encoded.
+// way that an accent is encoded. Turkish pairs I with ı and İ with i, so all four are one letter.
+// Greek drops its accents in capitals, so those are ignored.
 pub fn reading(name: Str) -> Text {
   claim never panics
 
   var visible = ""
   for c in name.chars {
-    if not c.is_space() and not unicode.is_default_ignorable(c) { visible.push_char(c) }
+    if is_visible(c) { visible.push_char(c) }
   }
 
-  unicode.name_key(visible)
+  // In NFD, each accent is a character of its own that follows its letter.
+  var key = "", letter: Char = ' '
+  for c in unicode.nfd(unicode.name_key(visible)).chars {
+    if unicode.category(c) is not :nonspacing_mark {
+      letter = if c == 'ı' { 'i' } else { c }
+      key.push_char(letter)
+    } else if not is_ignored_on(letter, c) {
+      key.push_char(c)
+    }
+  }
+
+  key
+}
+
+const dot_above = '\u{307}'
+
+fn is_ignored_on(letter: Char, accent: Char) -> Bool {
+  unicode.script(letter) is :greek or (letter == 'i' and accent == dot_above)
 }
 
 pub spec fn has_one_spelling_each(names: [Text]) -> Bool {
