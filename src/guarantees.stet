@@ -108,6 +108,26 @@ pub proof fn no_verdict_strays_from_the_species(
   claim check_label(batch, market, label) fails _
 }
 
+// Another species' rule gives a food no verdict, and no weights that would earn its name.
+pub proof fn no_name_comes_from_another_species(
+  batch: Batch,
+  market: Market,
+  rule: NamingRule,
+  label: Label,
+  request: Request,
+) {
+  require market.naming_rules.has(rule)
+  require rule.species is some(species) and species != batch.recipe.species
+  require label.name is some(wanted) and wanted.style == rule.style
+
+  claim if assess(batch, market) returns found {
+    every verdict in found.names { verdict.style != rule.style }
+  }
+
+  claim check_label(batch, market, label) fails _
+  claim if adjust(batch, market, label, request) returns _ { false }
+}
+
 // Whoever mixes a tried weight gets the label permitted if it's in the range, and never otherwise.
 pub proof fn a_range_is_just_what_is_permitted(
   batch: Batch,

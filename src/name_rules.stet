@@ -4,6 +4,10 @@ import ./fraction { Fraction }
 import ./naming { NameBlocker, NameVerdict, NamingRule, Whole }
 import ./recipe { Ingredient, Name, Percent }
 
+pub spec fn applies_to(rule: NamingRule, species: Name) -> Bool {
+  rule.species is none or rule.species == species
+}
+
 pub spec fn earns_name(ingredients: [Ingredient], rule: NamingRule, named: [Name]) -> Bool {
   together = named_weight(ingredients, named)
   solids = weight_without_water(ingredients)

@@ -3,9 +3,9 @@ import big { Integer }
 import json { Json }
 import ./fraction { Fraction }
 import ./name_rules {
-  earns_name, falls_short, is_at_least, is_heaviest_first, is_in_order_or_listed, is_met_or_listed,
-  is_misordered, is_right_on_name, named_weight, omits_no_blocker, really_blocks, weight_with_water,
-  weight_without_water, whole_weight,
+  applies_to, earns_name, falls_short, is_at_least, is_heaviest_first, is_in_order_or_listed,
+  is_met_or_listed, is_misordered, is_right_on_name, named_weight, omits_no_blocker, really_blocks,
+  weight_with_water, weight_without_water, whole_weight,
 }
 import ./recipe { Batch, Ingredient, Name, Number, Percent }
 
@@ -15,6 +15,7 @@ pub type Wording = Text where it.count("*") == 1, "needs one * where the ingredi
 pub data NamingRule {
   style: Name,                        // How a label asks for this rule, such as "dinner".
   wording: Wording,                   // Such as "* dinner".
+  species: Name? = none,              // With none, it applies to every species.
   min_share: Percent,                 // Of the named ingredients together, without plain water.
   min_share_with_water: Percent = 0,  // The same, of the whole batch.
   min_share_each: Percent = 0,        // Of each named ingredient, without plain water.
@@ -38,6 +39,9 @@ pub data NameVerdict { product_name: Text, style: Text, named: Named, blockers: 
 pub fn NameVerdict.is_permitted(self) -> Bool { @blockers.is_empty() }
 
 pub fn check_name(batch: Batch, rule: NamingRule, named: Named) -> NameVerdict {
+  // Every verdict on a name is made here, so none comes from another species' rule.
+  proved require applies_to(rule, batch.recipe.species)
+
   claim result.is_permitted() == earns_name(batch.recipe.ingredients, rule, named)
   claim is_right_on_name(batch.recipe.ingredients, rule, named, result)
 
