@@ -15,11 +15,12 @@ None.
 9. A second spelling never hides a nutrient's figure, an ingredient or a life stage from a verdict.
 10. No verdict is given on a cooked food that has no dry matter, more of a nutrient than dry matter, or a known energy outside 1,000 to 10,000 kcal per kg dry weight. Rounding never decides.
 11. An ingredient with more than 96% moisture never earns a name.
-12. In a market that lists its species, no profile is for a species outside the list, or the market is refused.
+12. In a market that lists its species, no profile or naming rule is for a species outside the list, or the market is refused.
 13. `label` permits the label at every tried weight in a range that `adjust` gives, and at no other tried weight. "No weight passes" means that there's none. Rounding never decides.
 14. Each reason that `adjust` gives for having no range is true.
 15. A recipe that leaves out its zeros with `rest_is_zero` gets the same answers as one with those zeros written out.
 16. `rest_is_zero` speaks for its own ingredient alone. Where it's `false` or missing, a nutrient that's left out is unknown.
+17. A food never gets a name from another species' rule.
 
 ## Other rules
 - One unknown value blocks every limit that needs it, even a minimum that the other ingredients meet alone. A true zero has to be written as 0, or for a nutrient, left out under `rest_is_zero`.
@@ -49,6 +50,7 @@ None.
 - A market is refused if a profile has no limits, a limit has no bound or a minimum above its maximum, or a life stage, a style or a wording is listed twice. It's also refused if a life stage is called "all", "all stages" or "all life stages".
 - A market's list of species may repeat one. An empty list is still a list, so every recipe is refused under it.
 - A file is refused if it has an unknown or repeated field, a blank name, or a number with too many decimal places.
+- In a market with no list, a naming rule may be for a species that has no profile.
 - Asking for a life stage or a style that the market doesn't list is an error, and not a blocked label.
 - In the report's table, a nutrient's name is put in quotes if it ends with a space or doesn't start with a visible letter or digit, so that its row can't pass for a verdict.
 - Figures are printed to three decimal places, or six below 1. A blocker's or a refusal's is rounded away from the bound that it misses.

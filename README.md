@@ -69,13 +69,14 @@ The field speaks for that ingredient's nutrients alone. One that's listed as `nu
 | `profiles` | Each has a `species`, a `life_stage` and `limits`. None may be called "all life stages", since that claim needs every profile. |
 | A limit | A `nutrient` and its `unit`, a `min`, a `max` or both, and what they're `per`: `"kg dry weight"`, `"1000 kcal"`, or for a ratio `{"nutrient": ["phosphorus", "g"]}`. |
 | `naming_rules` | Each has a `style` to ask for it by, and a `wording` of its own, with `*` where the ingredients go. `min_share` is the percent that they need together, leaving out plain water. Optionally, `min_share_with_water` is the same of the whole batch, `min_share_each` is for each one without water, and `"heaviest_first": false` lets them come in any order. |
+| A rule's `species` | Optionally, the one species that the rule applies to. For any other, `report` leaves it out, and asking for its style is an error. If it's missing or `null`, the rule applies to all. Styles and wordings are unique across the whole market. |
 
 ## Slips that are refused
 Each of these gets exit code 2, a reason and no verdicts, and the library refuses it too. A value that's exactly on a limit is accepted.
 - **Energy in the wrong unit.** The cooked food has less than 1,000 or more than 10,000 kcal per kg dry weight. If its energy is unknown, this isn't checked, and limits by energy are blocked.
 - **A food that can't exist.** After cooking it has no dry matter, as with plain water alone, or a nutrient weighs more than the dry matter, whether or not a profile limits it. Each nutrient is taken alone. Those that are unknown or in IU aren't checked.
 - **Broth as meat.** An ingredient with more than 96% moisture has a `counts_as`. Without one, broth is an ordinary ingredient, and isn't plain water.
-- **A misspelled species.** The market lists its species, and a profile's or the recipe's isn't exactly one of them. That goes even for a label with only a name.
+- **A misspelled species.** The market lists its species, and a profile's, a naming rule's or the recipe's isn't exactly one of them. That goes even for a label with only a name.
 - **A second spelling.** A recipe spells one `counts_as` in two ways, or one nutrient anywhere among its units, analyses and cooking losses. Or a market does so with a species, one species' life stage, a style or a wording. Two spellings differ only in case, spacing, invisible or control characters, or how an accent is encoded. I, İ, ı and i are one letter, and accents on Greek letters are ignored. Other accents tell names apart.
 - **A blank name.** It has nothing visible.
 
@@ -126,9 +127,9 @@ These hold for every input, in exact arithmetic. They take the figures and names
 - Each blocker is true of the ingredients that it names, with the right share and minimum. Every absent ingredient is listed. If none is absent, so is every share that's short and every pair of neighbours that's out of order.
 
 **Assessments and labels** ([src/labels.stet](src/labels.stet))
-- `assess` gives a verdict on each life stage of the species, and on each `counts_as` under each naming rule, and no others.
+- `assess` gives a verdict on each life stage of the species, and on each `counts_as` under each naming rule that applies to it, and no others.
 - `check_label` gives one for each claim on the label, and permits it exactly when all of them pass.
-- Both fail if the market lists its species, and a profile or the recipe is for another. Otherwise they only fail if it has no profile or naming rule for what they need.
+- Both fail if the market lists its species, and a profile, a naming rule or the recipe is for another. Otherwise they only fail if it has no profile or naming rule for what they need, for the recipe's species.
 
 **Adjusting** ([src/adjust_rules.stet](src/adjust_rules.stet), [src/guarantees.stet](src/guarantees.stet))
 - At each tried weight in a range, the recipe is accepted and `check_label` permits the label. At any other tried weight, or at all of them if there's no range, it's refused or blocked. Both ends of a range are tried weights, and the other ingredient has the rest of the pair's total.
@@ -140,7 +141,8 @@ These hold for every input, in exact arithmetic. They take the figures and names
 - A food that gets a verdict has dry matter, and no nutrient is ever stated at more than 1,000 g per kg of it.
 - A limit by energy only passes if the food has 1,000 to 10,000 kcal per kg dry weight.
 - None of the weight that earns a name comes from an ingredient with more than 96% moisture.
-- If a market lists its species, `assess` and `check_label` give no verdict while a profile or the recipe is for another.
+- If a market lists its species, `assess` and `check_label` give no verdict while a profile, a naming rule or the recipe is for another.
+- A food never gets a name from another species' rule. `assess` gives no verdict in that rule's style, and `check_label` and `adjust` fail if they're asked for it.
 
 **Spelling** ([src/guarantees.stet](src/guarantees.stet))
 - Two spellings that the program takes for one name never leave a life stage out of an all-stages claim, an ingredient out of a permitted name's weights, or a figure or a cooking loss out of a limit that passes. Which spellings those are is only tested.

@@ -25,7 +25,7 @@
     ]}
   ],
   "naming_rules": [
-    {"style": "pure", "wording": "* for dogs", "min_share": 95, "min_share_with_water": 70, "min_share_each": 3},
+    {"style": "pure", "wording": "* for dogs", "species": "dog", "min_share": 95, "min_share_with_water": 70, "min_share_each": 3},
     {"style": "dinner", "wording": "* dinner", "min_share": 25, "min_share_with_water": 10, "min_share_each": 3},
     {"style": "with", "wording": "with *", "min_share": 3, "min_share_each": 3},
     {"style": "flavour", "wording": "* flavour", "min_share": 0}

@@ -181,7 +181,7 @@ fn answer_for(pair: Pair, market: Market, label: Label, request: Request) -> Ans
 
 // There's a right finding for each of the label's requirements, and no other.
 spec fn are_all_findings(sweep: Sweep, market: Market, label: Label, findings: [Finding]) -> Bool {
-  (if label.name is some(wanted) { lists_style(market, wanted) } else { true })
+  (if label.name is some(wanted) { lists_style(market, sweep.recipe, wanted) } else { true })
     and (every each in findings {
       asks_for(label, market, sweep.recipe, each.requirement) and is_right_finding(sweep, each)
     })

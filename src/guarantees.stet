@@ -4,7 +4,7 @@ import ./adjust_rules { is_in_range }
 import ./adjustments { Adjustment, Request, adjust, sweep_of }
 import ./labels { Label, Market, assess, can_be_checked, check_label }
 import ./life_stages { Limit, Profile, check_limit, check_stage }
-import ./name_rules { named_weight }
+import ./name_rules { applies_to, named_weight }
 import ./naming { Named, NamingRule, check_name }
 import ./nutrient_rules { content, is_complete, meets }
 import ./nutrition { Measure, restate }
@@ -50,6 +50,7 @@ pub proof fn all_stages_skips_no_life_stage(batch: Batch, market: Market, profil
 
 // A name is never permitted on weights that leave out some of an ingredient that it names.
 pub proof fn a_name_skips_no_ingredient(batch: Batch, rule: NamingRule, named: Named, other: Name) {
+  require applies_to(rule, batch.recipe.species)
   require any each in batch.recipe.ingredients { each.counts_as == other }
   require any name in named { reading(name) == reading(other) and name != other }
 
@@ -94,7 +95,8 @@ pub proof fn broth_never_earns_a_name(batch: Batch, named: [Name]) {
     == named_weight(ingredients.filter(each => each.moisture <= 96), named)
 }
 
-// A market that lists its species gives no verdict while a profile or the recipe is for another.
+// A market that lists its species gives no verdict while a profile, a naming rule or the recipe is
+// for another.
 pub proof fn no_verdict_strays_from_the_species(
   batch: Batch,
   market: Market,
@@ -102,7 +104,9 @@ pub proof fn no_verdict_strays_from_the_species(
   stray: Name,
 ) {
   require market.species is some(listed) and not listed.has(stray)
-  require batch.recipe.species == stray or any each in market.profiles { each.species == stray }
+  require batch.recipe.species == stray
+    or (any each in market.profiles { each.species == stray })
+    or any each in market.naming_rules { each.species == stray }
 
   claim assess(batch, market) fails _
   claim check_label(batch, market, label) fails _

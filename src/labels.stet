@@ -2,7 +2,7 @@
 // decides on one label.
 import json { Json }
 import ./life_stages { Profile, StageVerdict, StageVerdicts, check_stages }
-import ./name_rules { earns_name, is_right_on_name }
+import ./name_rules { applies_to, earns_name, is_right_on_name }
 import ./naming { NameVerdict, Named, NamingRule, check_name, nameable }
 import ./nutrient_rules { are_right_on_stages, is_complete }
 import ./recipe { Batch, Name, Recipe }
@@ -28,11 +28,17 @@ pub data Market {
   profiles: Profiles,
   naming_rules: NamingRules,
 }
+  where find_two_spellings(species_in(profiles, naming_rules)) is none,
+    "spells one species in two ways"
 
 pub Market is Json
 
+fn species_in(profiles: [Profile], rules: [NamingRule]) -> List<Text> {
+  profiles.map(each => each.species) + rules.filter_map(each => each.species)
+}
+
 // The market's tables have nothing to test the claim against.
-pub type NotListed = species(Text) | life_stage(Text) | style(Text)
+pub type NotListed = species(Text) | life_stage(Text) | style(Text) | style_for_species(Text)
 
 pub NotListed is Shown {
   fn text(self) -> Text {
@@ -40,17 +46,20 @@ pub NotListed is Shown {
       :species(species) => "the market has no profile for the species {species}"
       :life_stage(stage) => "the market has no life stage {stage} for this species"
       :style(style) => "the market has no naming rule with the style {style}"
+      :style_for_species(style) =>
+        "the market has no naming rule with the style {style} for this species"
     }
   }
 }
 
 // A species is missing from the market's own list, so it may be a misspelling.
-pub type StraySpecies = in_profile(Text) | in_recipe(Text)
+pub type StraySpecies = in_profile(Text) | in_naming_rule(Text) | in_recipe(Text)
 
 pub StraySpecies is Shown {
   fn text(self) -> Text {
     subject = match self {
       :in_profile(species) => "a profile is for {species}"
+      :in_naming_rule(species) => "a naming rule is for {species}"
       :in_recipe(species) => "the recipe is for {species}"
     }
 
@@ -60,7 +69,11 @@ pub StraySpecies is Shown {
 
 spec fn keeps_to_its_species(market: Market, recipe: Recipe) -> Bool {
   listed = market.species else return true
-  listed.has(recipe.species) and every profile in market.profiles { listed.has(profile.species) }
+  listed.has(recipe.species)
+    and (every profile in market.profiles { listed.has(profile.species) })
+    and every rule in market.naming_rules {
+      if rule.species is some(species) { listed.has(species) }
+    }
 }
 
 // This isn't a `where` on Market, since that couldn't name the species in its message.
@@ -72,13 +85,21 @@ fn check_species(batch: Batch, market: Market) {
     if not listed.has(profile.species) { fail StraySpecies.in_profile(profile.species) }
   }
 
+  for rule in market.naming_rules {
+    if rule.species is some(species) and not listed.has(species) {
+      fail StraySpecies.in_naming_rule(species)
+    }
+  }
+
   if not listed.has(batch.recipe.species) { fail StraySpecies.in_recipe(batch.recipe.species) }
 }
 
-// `names` tries each ingredient alone under each rule. For several in one name, use `check_label`.
+// `names` tries each ingredient alone under each rule for the food's species. For several in one
+// name, use `check_label`.
 pub data Assessment { life_stages: StageVerdicts, names: List<NameVerdict> }
 
 pub fn assess(batch: Batch, market: Market) -> Assessment {
+  spec applying = market.naming_rules.filter(rule => applies_to(rule, batch.recipe.species))
   claim never panics
   claim succeeds
     == (keeps_to_its_species(market, batch.recipe)
@@ -96,46 +117,54 @@ pub fn assess(batch: Batch, market: Market) -> Assessment {
   // right blockers.
   claim if succeeds {
     every verdict in result.names {
-      any rule in market.naming_rules {
+      any rule in applying {
         is_right_on_name(batch.recipe.ingredients, rule, verdict.named, verdict)
           and verdict.is_permitted() == earns_name(batch.recipe.ingredients, rule, verdict.named)
       }
     }
   }
 
-  // Each thing that an ingredient counts as is tried under each rule, and there's nothing more.
+  // Each thing that an ingredient counts as is tried under each rule that applies, and there's
+  // nothing more.
   claim if succeeds {
     every each in batch.recipe.ingredients {
-      if each.counts_as is some(name) { tries_every_rule(market, name, result.names) }
+      if each.counts_as is some(name) { tries_every_rule(applying, name, result.names) }
     }
   }
 
-  claim if succeeds {
-    result.names.size == nameable(batch).size * market.naming_rules.size
-  }
+  claim if succeeds { result.names.size == nameable(batch).size * applying.size }
 
   check_species(batch, market)
   life_stages = listed_stages(batch, market)
+  rules = rules_of_species(market, batch.recipe.species)
   var names = List<NameVerdict>()
   candidates = nameable(batch)
   for at, name in candidates {
-    invariant every done in candidates[..at] { tries_every_rule(market, done, names) }
+    invariant every done in candidates[..at] { tries_every_rule(rules, done, names) }
 
-    names.append(under_every_rule(batch, market, name))
+    names.append(under_every_rule(batch, rules, name))
   }
 
   Assessment { life_stages, names }
 }
 
-fn under_every_rule(batch: Batch, market: Market, name: Name) -> List<NameVerdict> {
-  claim result.size == market.naming_rules.size
-  claim every at, rule in market.naming_rules {
+fn rules_of_species(market: Market, species: Name) -> List<NamingRule> {
+  claim identical(result, market.naming_rules.filter(rule => applies_to(rule, species)))
+
+  market.naming_rules.filter(rule => rule.is_for(species))
+}
+
+fn under_every_rule(batch: Batch, rules: [NamingRule], name: Name) -> List<NameVerdict> {
+  proved require every rule in rules { applies_to(rule, batch.recipe.species) }
+
+  claim result.size == rules.size
+  claim every at, rule in rules {
     is_right_on_name(batch.recipe.ingredients, rule, [name], result[at])
   }
 
-  claim tries_every_rule(market, name, result)
+  claim tries_every_rule(rules, name, result)
 
-  market.naming_rules.map(rule => check_name(batch, rule, [name]))
+  rules.map(rule => check_name(batch, rule, [name]))
 }
 
 // A label may leave out either claim, as a treat's does its life stage.
@@ -177,14 +206,15 @@ spec fn answers_stages(
   are_right_on_stages(recipe, claimed, verdicts)
 }
 
-spec fn tries_every_rule(market: Market, name: Name, verdicts: [NameVerdict]) -> Bool {
-  every rule in market.naming_rules {
+spec fn tries_every_rule(rules: [NamingRule], name: Name, verdicts: [NameVerdict]) -> Bool {
+  every rule in rules {
     any verdict in verdicts { verdict.style == rule.style and verdict.named == [name] }
   }
 }
 
-pub spec fn lists_style(market: Market, wanted: NameClaim) -> Bool {
-  any rule in market.naming_rules { rule.style == wanted.style }
+pub spec fn lists_style(market: Market, recipe: Recipe, wanted: NameClaim) -> Bool {
+  market.naming_rules.first_where(rule => rule.style == wanted.style) is some(rule)
+    and applies_to(rule, recipe.species)
 }
 
 pub spec fn has_name(recipe: Recipe, market: Market, wanted: NameClaim) -> Bool {
@@ -204,7 +234,7 @@ spec fn answers_name(
 
 pub spec fn can_be_checked(recipe: Recipe, market: Market, label: Label) -> Bool {
   keeps_to_its_species(market, recipe)
-    and (if label.name is some(wanted) { lists_style(market, wanted) } else { true })
+    and (if label.name is some(wanted) { lists_style(market, recipe, wanted) } else { true })
     and (if label.complete_for is some(wanted) {
       lists_stage(market, recipe, wanted)
     } else {
@@ -254,16 +284,21 @@ pub fn check_label(batch: Batch, market: Market, label: Label) -> LabelVerdict {
 }
 
 fn claimed_name(batch: Batch, market: Market, wanted: NameClaim) -> NameVerdict {
-  claim succeeds == lists_style(market, wanted)
+  claim succeeds == lists_style(market, batch.recipe, wanted)
   claim if succeeds {
     result.is_permitted() == has_name(batch.recipe, market, wanted)
   }
 
   claim if succeeds { answers_name(batch.recipe, market, wanted, result) }
 
-  rule = market.naming_rules.first_where(each => each.style == wanted.style)
-    else fail NotListed.style(wanted.style)
-  check_name(batch, rule, wanted.named)
+  check_name(batch, rule_for(market, batch.recipe.species, wanted.style), wanted.named)
+}
+
+pub fn rule_for(market: Market, species: Name, style: Text) -> NamingRule {
+  rule =
+    market.naming_rules.first_where(each => each.style == style) else fail NotListed.style(style)
+  if not rule.is_for(species) { fail NotListed.style_for_species(style) }
+  rule
 }
 
 fn claimed_stages(batch: Batch, market: Market, wanted: StageClaim) -> List<StageVerdict> {

@@ -108,3 +108,13 @@ test "the list may repeat a species, but not in another spelling" {
   expect SpeciesList.of(["dog", "dog"]) is not none
   expect SpeciesList.of(["dog", "Dog"]) is none
 }
+
+test "rules for two species still can't share a style or a wording, or spell one species two ways" {
+  dinner = NamingRule { style: "dinner", wording: "* dinner", species: "dog", min_share: 25 }
+  feast = NamingRule { style: "feast", wording: "* feast", species: "cat", min_share: 25 }
+  source = json.encode(Market { profiles: [], naming_rules: [dinner, feast] })
+  expect json.decode_strict<Market>(source).naming_rules == [dinner, feast]
+
+  (good, bad) = each((`"feast"`, `"dinner"`), ("* feast", "* dinner"), ("cat", "Dog"), ("cat", " "))
+  expect json.decode_strict<Market>(source.replace(good, bad)) fails json.Error { .. }
+}

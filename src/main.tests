@@ -910,7 +910,7 @@ const cat_profile = `
 fn market_with_cats(listed: Str?, pure_for: Str) -> Text {
   market_listing(listed)
     .replace(`"profiles": [`, `"profiles": [` + cat_profile)
-    .replace(`"style": "pure",`, `"style": "pure", "species": ` + pure_for + ",")
+    .replace(`dogs", "species": "dog"`, `dogs", "species": ` + pure_for)
 }
 
 // It has enough chicken for the pure rule.

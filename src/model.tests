@@ -251,6 +251,7 @@ test "the printed verdicts match the model" (
   adult: Bound,
   puppy: Bound,
   shares: Shares,
+  is_just_for_dogs: Bool,
 ) {
   food = drawn.mended()
   batch = batch_of(food.recipe())
@@ -260,7 +261,10 @@ test "the printed verdicts match the model" (
       Profile { species: "cat", life_stage: "adult", limits: [puppy.limit()] },
       Profile { species: "dog", life_stage: "puppy", limits: [puppy.limit()] },
     ],
-    naming_rules: [shares.rule()],
+    naming_rules: [
+      NamingRule { ..shares.rule(), style: "feast", wording: "* feast", species: "cat" },
+      NamingRule { ..shares.rule(), species: if is_just_for_dogs { "dog" } else { none } },
+    ],
   }
 
   is_complete = food.meets(adult) and food.meets(puppy)

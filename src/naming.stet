@@ -24,6 +24,8 @@ pub data NamingRule {
 
 pub NamingRule is Json
 
+pub fn NamingRule.is_for(self, species: Name) -> Bool { (@species else species) == species }
+
 // What a product is named after, in the name's order. Each is some ingredients' `counts_as`.
 pub type Named = List<Name> where not it.is_empty() and Set.of(it).size == it.size
 

@@ -16,7 +16,7 @@ proof fn only_cooking_can_refuse(pair: Pair, weight: Int) {
 
 // A label is permitted exactly if each of its requirements is met.
 pub proof fn requirements_decide(label: Label, market: Market, recipe: Recipe) {
-  require if label.name is some(wanted) { lists_style(market, wanted) } else { true }
+  require if label.name is some(wanted) { lists_style(market, recipe, wanted) } else { true }
 
   claim passes(recipe, market, label) == every requirement: Requirement {
     if asks_for(label, market, recipe, requirement) { satisfies(recipe, requirement) }

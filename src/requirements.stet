@@ -6,7 +6,7 @@ import ./adjust_rules { asks_for, name_asks_for, passes, satisfies, stage_asks_f
 import ./comparisons {
   Quantity, amount_of, is_stated, times, where_at_least, where_not_known_below,
 }
-import ./labels { Label, Market, NotListed, StageClaim, covers, lists_style }
+import ./labels { Label, Market, StageClaim, covers, lists_style, rule_for }
 import ./life_stages { Limit, Profile }
 import ./name_rules { earns_name }
 import ./naming { Named, NamingRule, Whole }
@@ -31,7 +31,8 @@ pub type Bound = minimum(Amount) | maximum(Amount)
 
 // A label is permitted exactly if all of these are met.
 pub fn requirements_of(label: Label, market: Market, recipe: Recipe) -> List<Requirement> {
-  claim succeeds == if label.name is some(wanted) { lists_style(market, wanted) } else { true }
+  claim succeeds
+    == if label.name is some(wanted) { lists_style(market, recipe, wanted) } else { true }
   claim if succeeds {
     every requirement: Requirement {
       result.has(requirement) == asks_for(label, market, recipe, requirement)
@@ -40,8 +41,7 @@ pub fn requirements_of(label: Label, market: Market, recipe: Recipe) -> List<Req
 
   var requirements: List<Requirement> = [:accepted]
   if label.name is some(wanted) {
-    rule = market.naming_rules.first_where(each => each.style == wanted.style)
-      else fail NotListed.style(wanted.style)
+    rule = rule_for(market, recipe.species, wanted.style)
     requirements.append(name_requirements(rule, wanted.named))
   }
 

@@ -1,7 +1,7 @@
 // Adding plain water never harms a recipe: it's still accepted, and only a share that includes
 // water can change.
 import ./life_stages { Limit, Profile, check_limit, check_stage, check_stages }
-import ./name_rules { named_weight, weight_without_water }
+import ./name_rules { applies_to, named_weight, weight_without_water }
 import ./naming { Named, NamingRule, check_name, share_percent }
 import ./nutrient_rules { brings, content, is_analysed, is_complete, is_known, meets }
 import ./nutrition { Measure }
@@ -126,6 +126,7 @@ pub proof fn water_never_changes_a_share_without_water(dry: Batch, wet: Batch, n
 pub proof fn water_never_earns_a_name(dry: Batch, wet: Batch, rule: NamingRule, named: Named) {
   require differ_only_in_water(dry.recipe, wet.recipe)
   require wet.recipe.batch_kg >= dry.recipe.batch_kg
+  require applies_to(rule, dry.recipe.species) and applies_to(rule, wet.recipe.species)
 
   claim if check_name(dry, rule, named) returns before {
     if check_name(wet, rule, named) returns after {
