@@ -963,3 +963,21 @@ test "a rule's species has to be in the market's list, and be spelled one way" w
     expect_refusal_by_all("--stage adult", "m: spells one species in two ways")
   })
 }
+
+test "the all-stages line blames what's unknown, and not what's stated against it" with scenarios {
+  (known, unknown, blamed) =
+    each((`"phosphorus": 2.6`, `"phosphorus": null`, "phosphorus"), (`"kcal": 3300,`, "", "energy"))
+
+  lines = """
+      blocked    complete for all life stages
+                 - adult is blocked by {blamed}
+                 - puppy is blocked by {blamed}
+                 - large-breed puppy is blocked by calcium and DHA
+
+    Names
+    """
+  with_tool(() => {
+    write_file("r", recipe_json.replace(known, unknown))
+    expect run_command("report r m").stdout.contains(lines)
+  })
+}
