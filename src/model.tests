@@ -293,3 +293,38 @@ test "the printed verdicts match the model" (
   expect text.starts_with("The label is permitted\n") == (is_named and is_complete)
   expect printed_verdicts(text) == [verdict_line(is_named, `"beef and lamb dinner"`)] + stages
 }
+
+// What has to change before the food can meet a bound that it misses.
+fn Food.blames(self, bound: Bound) -> Thing {
+  nutrient: Thing = if bound.is_zinc { :zinc } else { :calcium }
+  if @holds(nutrient) is none { return nutrient }
+  if @holds(bound.per) is none | some(0) { bound.per } else { nutrient }
+}
+
+test "what the all-stages line blames matches the model" (
+  drawn: Food,
+  first: Bound,
+  rest: List<Bound>,
+) {
+  food = drawn.mended()
+  stages: List<List<Bound>> = [[first] + rest, [first]]
+  var profiles = List<Profile>(), expected = List<Text>()
+  for at, bounds in stages {
+    limits = bounds.map(bound => bound.limit())
+    profiles.push(Profile { species: "dog", life_stage: "stage {at}", limits })
+
+    var blamed = List<Text>()
+    for bound in bounds {
+      if not food.meets(bound) { _ = blamed.push_unique(food.blames(bound).name) }
+    }
+
+    if not blamed.is_empty() {
+      expected.push("- stage {at} is blocked by {blamed.join(", ")}")
+    }
+  }
+
+  batch = batch_of(food.recipe())
+  text = assessment_text(batch, assess(batch, Market { profiles, naming_rules: [] }))
+  printed = text.lines().filter(line => line.contains(" is blocked by "))
+  expect printed.map(line => line.trim().replace(" and ", ", ")) == expected
+}
