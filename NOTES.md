@@ -53,6 +53,7 @@ None.
 - In a market with no list, a naming rule may be for a species that has no profile.
 - Asking for a life stage or a style that the market doesn't list is an error, and not a blocked label.
 - In the report's table, a nutrient's name is put in quotes if it ends with a space or doesn't start with a visible letter or digit, so that its row can't pass for a verdict.
+- Under all life stages, the report names what blocks each stage: the nutrient of a missed bound, and for a limit that can't be stated, the nutrient or "energy" that its reason gives after the colon. Each comes once, in the order of the limits.
 - Figures are printed to three decimal places, or six below 1. A blocker's or a refusal's is rounded away from the bound that it misses.
 - In `adjust`'s reasons, each requirement is judged alone. So a weight can meet a minimum, a share or an order even though the recipe would be refused there, or a named ingredient is absent.
 - A name with one ingredient has one share without water, which has to reach the higher of `min_share` and `min_share_each`.

@@ -165,7 +165,7 @@ These hold for every input, in exact arithmetic. They take the figures and names
 
 ## What's only tested
 - Reading the JSON and the options. That includes refusing a second `--stage` or `--style`, and that the files which were named are the ones that are checked.
-- The rest of the printed text: that each verdict is printed, in order and beside its own subject, the product's name, the wording and rounding of the reasons, the table of nutrients, and the cooked weight and moisture.
+- The rest of the printed text: that each verdict is printed, in order and beside its own subject, the product's name, the wording and rounding of the reasons, which nutrients the line for all life stages names, the table of nutrients, and the cooked weight and moisture.
 - For `adjust`: its printed lines and their order, the verdicts on the weights beyond a range, that two clashing requirements are the ones that need the most and allow the least, that a reason names all of its unknowns, and that absence is all that's said of a name.
 - That leaving out zeros changes nothing else in an answer, such as which reason is given, or the printed text. Whole answers are compared on generated recipes.
 - That a market's life stages and wordings can't give a report two verdicts on the same words, and that a nutrient's name can't pass for a verdict.

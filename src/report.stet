@@ -124,8 +124,16 @@ fn verdict_text(is_permitted: Bool, subject: Str, reasons: [Text]) -> Text {
 fn line(text: Str) -> Text { printf.replace_control_chars(text) + "\n" }
 
 fn blocking_stage_reason(stage: StageVerdict) -> Text {
-  nutrients = Set.of(stage.blockers.map(blocker => blocker.limit.nutrient)).keys()
-  "{stage.life_stage} is blocked by {in_words(nutrients)}"
+  blamed = Set.of(stage.blockers.map(blamed_name)).keys()
+  "{stage.life_stage} is blocked by {in_words(blamed)}"
+}
+
+// A gap may be in what the limit is stated against, and then no change to its nutrient can help.
+fn blamed_name(blocker: NutrientBlocker) -> Text {
+  match blocker.problem {
+    :below_min(..) | :above_max(..) => blocker.limit.nutrient
+    :unproven(gap) => measure_name(gap.measure)
+  }
 }
 
 // A value is rounded away from the bound that it misses, so that it never looks as if it met it.
