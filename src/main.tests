@@ -981,3 +981,37 @@ test "the all-stages line blames what's unknown, and not what's stated against i
     expect run_command("report r m").stdout.contains(lines)
   })
 }
+
+const vitamin_d3 = `
+  {"name": "vitamin D3", "kg": 0.0005, "moisture": 0, "kcal": 0,
+   "nutrients": {"vitamin D": 1000000000}, "rest_is_zero": true}
+  `
+
+test "adjust says so if the step jumps over every weight that passes" with scenarios {
+  recipe = recipe_json
+    .replace(`"vitamin D": 12000`, `"vitamin D": 0`)
+    .replace(`{"name": "water", "kg": 410`, vitamin_d3 + `, {"name": "water", "kg": 409.9995`)
+  with_tool(() => {
+    expect adjusted(recipe, `--stage adult --vary "vitamin D3" --against water`)
+      == no_weight("vitamin D3", [
+        "the adult minimum for vitamin D of 500 IU per kg dry weight needs at least 0.001 kg",
+        "the adult maximum for vitamin D of 3000 IU per kg dry weight allows at most 0 kg",
+        "a step of 0.000001 kg finds 0.000127 to 0.000893 kg",
+      ])
+
+    expect run_command("label r m --stage adult").exit_code == 0
+  })
+}
+
+test "it says so after the reasons of just the ingredients that a step would help" with scenarios {
+  options = `--stage "large-breed puppy" --against "chicken liver"`
+  with_tool(() => {
+    coarse = adjusted(recipe_json, "{options} --step 7")
+    expect coarse.exit_code == 1 and coarse.stdout.count("a step of") == 2
+    expect coarse.stdout.contains(")\n  - a step of 0.000001 kg finds 180 to 180 kg\nsalmon oil:")
+    expect coarse.stdout.contains("\n  - a step of 0.000001 kg finds 68 to 68 kg\nmineral and")
+
+    fine = adjusted(recipe_json, "{options} --step 1")
+    expect fine.exit_code == 0 and not fine.stdout.contains("a step of")
+  })
+}
