@@ -238,6 +238,10 @@ fn Food.outcome(self, weight: Int, market: Market, label: Label) -> Outcome {
   :judged(check_label(batch, market, label))
 }
 
+fn Food.passes(self, weight: Int, market: Market, label: Label) -> Bool {
+  @outcome(weight, market, label) is :judged(verdict) and verdict.is_permitted()
+}
+
 test "the range, or the reasons, match trying every weight" (
   drawn: Food,
   dinner: Dinner?,
@@ -258,9 +262,7 @@ test "the range, or the reasons, match trying every weight" (
       if weight % step == 0 { tried.push(weight) }
     }
 
-    passing = tried.filter(
-      weight => food.outcome(weight, market, label) is :judged(verdict) and verdict.is_permitted()
-    )
+    passing = tried.filter(weight => food.passes(weight, market, label))
 
     request = Request { against: "part 1", vary: "part 0", step: Number(step) }
     match adjust(batch, market, label, request)[0].answer {
@@ -277,9 +279,13 @@ test "the range, or the reasons, match trying every weight" (
               outcome: food.outcome(weight, market, label),
             })
       }
-      :no_weight(reasons) => {
+      :no_weight(reasons, finer) => {
         expect passing.is_empty()
         expect_reasons(food, tried, requirements(dinner, limits), reasons)
+        for weight in 0..=total {
+          expect food.passes(weight, market, label)
+            == (finer is some(range) and range.least.varied <= Number(weight) <= range.most.varied)
+        }
       }
     }
   }

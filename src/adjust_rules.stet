@@ -164,9 +164,16 @@ spec fn is_tried(sweep: Sweep, weights: Weights) -> Bool {
       == pair_total(sweep.recipe, sweep.varied, sweep.against)
 }
 
+// An answer with no range gives the one that a step of a milligram finds, exactly if there is one.
+pub spec fn misses_no_weight(sweep: Sweep, market: Market, label: Label, answer: Answer) -> Bool {
+  :no_weight(_, finer) = answer else return true
+  found = if finer is some(range) { Answer.range(range) } else { answer }
+  has_right_weights(Sweep { ..sweep, step: 1 }, market, label, found)
+}
+
 // Each reason is true of one of the label's requirements, and together they rule out every weight.
 pub spec fn has_right_reasons(sweep: Sweep, market: Market, label: Label, answer: Answer) -> Bool {
-  :no_weight(reasons) = answer else return true
+  :no_weight(reasons, _) = answer else return true
   (every each in reasons {
     asks_for(label, market, sweep.recipe, each.requirement) and is_true(sweep, each)
   })

@@ -1,5 +1,7 @@
 // The library's entry point for finding the weights that get a label permitted.
-import ./adjust_rules { Sweep, asks_for, has_right_reasons, has_right_weights, passes }
+import ./adjust_rules {
+  Sweep, asks_for, has_right_reasons, has_right_weights, misses_no_weight, passes,
+}
 import ./labels { Label, LabelVerdict, Market, can_be_checked, check_label, lists_style }
 import ./pair { Pair }
 import ./reasons { Finding, Reason, is_right_finding, reasons_for }
@@ -30,7 +32,10 @@ pub RequestError is Shown {
 // `varied` and `against` are positions in the recipe's ingredients, whose names may repeat.
 pub data Adjustment { varied: Size, against: Size, answer: Answer }
 
-pub type Answer = range(Range) | no_weight(List<Reason>)
+pub type Answer =
+  | range(Range)
+  // `finer` is the range that the smallest step finds, if any, with nothing in its `beyond`.
+  | no_weight(reasons: List<Reason>, finer: Range?)
 
 pub data Range {
   least: Weights,
@@ -76,6 +81,12 @@ pub fn adjust(batch: Batch, market: Market, label: Label, request: Request) -> L
   claim if succeeds {
     every each in result {
       has_right_reasons(sweep_of(batch, request, each), market, label, each.answer)
+    }
+  }
+
+  claim if succeeds {
+    every each in result {
+      misses_no_weight(sweep_of(batch, request, each), market, label, each.answer)
     }
   }
 
@@ -157,6 +168,10 @@ fn answer_for(pair: Pair, market: Market, label: Label, request: Request) -> Ans
     has_right_reasons(pair.sweep(request.step.units), market, label, result)
   }
 
+  claim if succeeds {
+    misses_no_weight(pair.sweep(request.step.units), market, label, result)
+  }
+
   step = request.step.units
   findings = findings_for(pair, market, label, step)
   passing = overlap_of(findings)
@@ -169,7 +184,7 @@ fn answer_for(pair: Pair, market: Market, label: Label, request: Request) -> Ans
     findings_decide(sweep, market, label, findings, weight)
   }
 
-  if passing.is_empty() { return :no_weight(reasons_for(pair, step, findings)) }
+  if passing.is_empty() { return :no_weight(reasons_for(pair, step, findings), none) }
 
   beyond = if request.vary is none { [] } else { tried_beyond(pair, market, label, passing, step) }
   :range(Range {

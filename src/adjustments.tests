@@ -33,7 +33,7 @@ test "a range has the least and the most tried weights that pass" {
   found = range(stew(), for_puppies, 7)
   expect found.least == Weights { varied: 63, against: 37 }
   expect found.most == Weights { varied: 77, against: 23 }
-  expect answer(stew(), for_puppies, 50) is :no_weight(_)
+  expect answer(stew(), for_puppies, 50) is :no_weight(..)
 }
 
 test "the weights beyond it are judged, if they're tried" {
@@ -88,7 +88,7 @@ test "a label that can't be checked can't be adjusted for" {
 }
 
 fn reasons(recipe: Recipe, label: Label, step: Kilograms) -> List<Reason> {
-  :no_weight(found) = answer(recipe, label, step) else panic("no weight passes")
+  :no_weight(found, _) = answer(recipe, label, step) else panic("no weight passes")
   found
 }
 

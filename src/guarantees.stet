@@ -1,6 +1,6 @@
 // Harm that must never happen, stated about the library's own functions without restating its
 // rules. What water can't do is in water_guarantees.stet.
-import ./adjust_rules { is_in_range }
+import ./adjust_rules { Sweep, is_in_range }
 import ./adjustments { Adjustment, Request, adjust, sweep_of }
 import ./labels { Label, Market, assess, can_be_checked, check_label }
 import ./life_stages { Limit, Profile, check_limit, check_stage }
@@ -154,4 +154,30 @@ pub proof fn a_range_is_just_what_is_permitted(
   }
 
   prove can_be_checked(mixed, market, label) == can_be_checked(batch.recipe, market, label)
+}
+
+// If any weight gets the label permitted, tried or not, nobody is just told that none passes.
+pub proof fn a_permitted_weight_is_never_kept_back(
+  batch: Batch,
+  market: Market,
+  label: Label,
+  request: Request,
+  adjustment: Adjustment,
+  weight: Int,
+  mixed: Batch,
+) {
+  spec every_milligram = Sweep { ..sweep_of(batch, request, adjustment), step: 1 }
+
+  require every_milligram.tries(weight)
+  require identical(mixed.recipe, every_milligram.at(weight))
+
+  claim if adjust(batch, market, label, request) returns found and found.has(adjustment) {
+    if check_label(mixed, market, label) returns verdict and verdict.is_permitted() {
+      match adjustment.answer {
+        :range(_) => true
+        :no_weight(_, finer) =>
+          finer is some(range) and range.least.varied.units <= weight <= range.most.varied.units
+      }
+    }
+  }
 }

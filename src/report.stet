@@ -204,7 +204,7 @@ fn adjustment_text(batch: Batch, adjustment: Adjustment) -> Text {
       rest = "{number_text(range.least.against)} to {number_text(range.most.against)} kg"
       line("{varied}: {weights}, with {rest} of {against}") + range.beyond.map(trial_text).join("")
     }
-    :no_weight(reasons) => line("{varied}: no weight passes")
+    :no_weight(reasons, _) => line("{varied}: no weight passes")
       + reasons.map(reason => "  - " + line(no_weight_reason(reason))).join("")
   }
 }
