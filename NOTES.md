@@ -16,11 +16,12 @@ None.
 10. No verdict is given on a cooked food that has no dry matter, more of a nutrient than dry matter, or a known energy outside 1,000 to 10,000 kcal per kg dry weight. Rounding never decides.
 11. An ingredient with more than 96% moisture never earns a name.
 12. In a market that lists its species, no profile or naming rule is for a species outside the list, or the market is refused.
-13. `label` permits the label at every tried weight in a range that `adjust` gives, and at no other tried weight. "No weight passes" means that there's none. Rounding never decides.
+13. `label` permits the label at every tried weight in a range that `adjust` gives, and at no other tried weight. "No weight passes" means that no tried weight does. Rounding never decides.
 14. Each reason that `adjust` gives for having no range is true.
 15. A recipe that leaves out its zeros with `rest_is_zero` gets the same answers as one with those zeros written out.
 16. `rest_is_zero` speaks for its own ingredient alone. Where it's `false` or missing, a nutrient that's left out is unknown.
 17. A food never gets a name from another species' rule.
+18. If a weight would pass at the smallest step, `adjust` gives a range or says so.
 
 ## Other rules
 - One unknown value blocks every limit that needs it, even a minimum that the other ingredients meet alone. A true zero has to be written as 0, or for a nutrient, left out under `rest_is_zero`.

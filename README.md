@@ -39,6 +39,7 @@ To find the weights that get a label permitted, give `adjust` the options of `la
 Weight moves between each other ingredient in turn and the `--against` one. Their total stays the same, as does all the rest, and no file is changed. The varied ingredient is tried at each multiple of `--step` (0.001 kg by default), from 0 up to that total. One at 0 kg is left out of the recipe, and a recipe that would be refused doesn't pass.
 - `--vary INGREDIENT` varies just that one, and follows its range with what `label` says one step below and one step above it.
 - If no weight passes, the reasons are every requirement that no tried weight meets. If each can be met alone, they're two that clash: the one that needs the most of the varied ingredient, and the one that allows the least.
+- If the smallest step would find a range, a line after the reasons gives it, as in "a step of 0.000001 kg finds 0.000127 to 0.000893 kg". That doesn't count as a range for the exit code.
 - `--against` and `--vary` each take the exact `name` of one ingredient alone, and not what it counts as.
 
 The command exits with 0 for a report, a permitted label or any range, 1 for a blocked label or no range, 2 for bad input, and 3 if the output couldn't be written.
@@ -102,7 +103,7 @@ pub fn is_chicken_dinner_for_puppies(recipe_json: Str, market_json: Str) -> Bool
 }
 ```
 
-`labels.assess` gives the report's verdicts, each with its `blockers` as data. `nutrition.restate` gives one nutrient as an exact fraction. `adjustments.adjust(batch, market, label, Request { against: "brown rice" })`, in [src/adjustments.stet](src/adjustments.stet), gives each range, or the reasons for having none, as data.
+`labels.assess` gives the report's verdicts, each with its `blockers` as data. `nutrition.restate` gives one nutrient as an exact fraction. `adjustments.adjust(batch, market, label, Request { against: "brown rice" })`, in [src/adjustments.stet](src/adjustments.stet), gives each range, or the reasons for having none and any range at the smallest step, as data.
 
 ## What's proved
 These hold for every input, in exact arithmetic. They take the figures and names of accepted files as true. Apart from the last group, they're about the library's answers, and not about reading the files or printing. `Batch.new`, `assess` and `check_label` are also proved never to panic, short of running out of memory.
@@ -135,6 +136,7 @@ These hold for every input, in exact arithmetic. They take the figures and names
 - At each tried weight in a range, the recipe is accepted and `check_label` permits the label. At any other tried weight, or at all of them if there's no range, it's refused or blocked. Both ends of a range are tried weights, and the other ingredient has the rest of the pair's total.
 - Each reason for having no range is about one of the label's requirements, and is true: no tried weight meets it, or its weight is the least or the greatest tried one that does. Each unknown that it names is real, and is needed by that limit.
 - The reasons list every requirement that no tried weight meets. If each can be met alone, they give two that can't be met together. A name's shares and order may be left out if one of its ingredients is always absent.
+- If there's no range, but some weight would get the label permitted at the smallest step, the answer has exactly those weights. If none would, it has none.
 - `adjust` answers for just the ingredients that it's asked to vary. It fails in just three cases: `check_label` would fail, `against` or `vary` doesn't name exactly one ingredient, or there's nothing else to vary. It isn't proved never to panic.
 
 **Slips** ([src/guarantees.stet](src/guarantees.stet))
@@ -166,7 +168,7 @@ These hold for every input, in exact arithmetic. They take the figures and names
 ## What's only tested
 - Reading the JSON and the options. That includes refusing a second `--stage` or `--style`, and that the files which were named are the ones that are checked.
 - The rest of the printed text: that each verdict is printed, in order and beside its own subject, the product's name, the wording and rounding of the reasons, which nutrients the line for all life stages names, the table of nutrients, and the cooked weight and moisture.
-- For `adjust`: its printed lines and their order, the verdicts on the weights beyond a range, that two clashing requirements are the ones that need the most and allow the least, that a reason names all of its unknowns, and that absence is all that's said of a name.
+- For `adjust`: its printed lines and their order, including the one about the smallest step, the verdicts on the weights beyond a range, that two clashing requirements are the ones that need the most and allow the least, that a reason names all of its unknowns, and that absence is all that's said of a name.
 - That leaving out zeros changes nothing else in an answer, such as which reason is given, or the printed text. Whole answers are compared on generated recipes.
 - That a market's life stages and wordings can't give a report two verdicts on the same words, and that a nutrient's name can't pass for a verdict.
 - The other exit codes, and the reason that's given for refusing a recipe or a species, with its figure or name.

@@ -10,6 +10,7 @@ import ./requirements { Requirement, requirements_decide, requirements_of, where
 import ./span { Milligrams, Span }
 
 pub const default_step: Kilograms = 0.001
+pub const smallest_step: Kilograms = 0.000001
 
 pub data Request {
   against: Text,       // The name of the ingredient that makes up the difference.
@@ -173,25 +174,19 @@ fn answer_for(pair: Pair, market: Market, label: Label, request: Request) -> Ans
   }
 
   step = request.step.units
-  findings = findings_for(pair, market, label, step)
+  exact = exact_findings(pair, market, label)
+  findings = exact.map(each => in_steps_of(pair, each, step))
   passing = overlap_of(findings)
-  spec sweep = pair.sweep(step)
-  prove every weight: Int {
-    if sweep.tries(weight) {
-      passes(sweep.at(weight), market, label) == passing.has(weight)
-    }
-  } by {
-    findings_decide(sweep, market, label, findings, weight)
+  proof the_overlap_passes(pair.sweep(step), market, label, findings, passing)
+  if passing.is_empty() {
+    finest = overlap_of(exact)
+    proof the_overlap_passes(pair.sweep(1), market, label, exact, finest)
+    finer = if finest.is_empty() { none } else { range_of(pair, finest, []) }
+    return :no_weight(reasons_for(pair, step, findings), finer)
   }
 
-  if passing.is_empty() { return :no_weight(reasons_for(pair, step, findings), none) }
-
   beyond = if request.vary is none { [] } else { tried_beyond(pair, market, label, passing, step) }
-  :range(Range {
-    least: weights_at(pair, passing.least),
-    most: weights_at(pair, passing.most),
-    beyond,
-  })
+  :range(range_of(pair, passing, beyond))
 }
 
 // There's a right finding for each of the label's requirements, and no other.
@@ -207,38 +202,65 @@ spec fn are_all_findings(sweep: Sweep, market: Market, label: Label, findings: [
     }
 }
 
-fn findings_for(pair: Pair, market: Market, label: Label, step: Int) -> List<Finding> {
-  require step > 0
-
+// These are for the smallest step, which tries every milligram.
+fn exact_findings(pair: Pair, market: Market, label: Label) -> List<Finding> {
   claim if succeeds {
-    not result.is_empty() and are_all_findings(pair.sweep(step), market, label, result)
+    not result.is_empty() and are_all_findings(pair.sweep(1), market, label, result)
   }
 
   requirements = requirements_of(label, market, pair.batch.recipe)
-  requirements.map(each => finding_for(pair, each, step))
+  requirements.map(each => exact_finding(pair, each))
 }
 
-fn finding_for(pair: Pair, requirement: Requirement, step: Int) -> Finding {
+fn exact_finding(pair: Pair, requirement: Requirement) -> Finding {
+  claim result.requirement == requirement and is_right_finding(pair.sweep(1), result)
+
+  Finding { requirement, tried: where_met(pair, requirement) }
+}
+
+fn in_steps_of(pair: Pair, exact: Finding, step: Int) -> Finding {
   require step > 0
+  proved require is_right_finding(pair.sweep(1), exact)
 
-  claim result.requirement == requirement and is_right_finding(pair.sweep(step), result)
+  claim result.requirement == exact.requirement and is_right_finding(pair.sweep(step), result)
 
-  Finding { requirement, tried: where_met(pair, requirement).in_steps_of(step) }
+  Finding { ..exact, tried: exact.tried.in_steps_of(step) }
+}
+
+spec fn is_overlap(findings: [Finding], span: Span) -> Bool {
+  (every each in findings {
+    each.tried.least <= span.least and each.tried.most >= span.most
+  })
+    and (any each in findings { each.tried.least == span.least })
+    and any each in findings { each.tried.most == span.most }
 }
 
 fn overlap_of(findings: [Finding]) -> Span {
   require not findings.is_empty()
 
-  claim every each in findings {
-    each.tried.least <= result.least and each.tried.most >= result.most
-  }
-
-  claim any each in findings { each.tried.least == result.least }
-  claim any each in findings { each.tried.most == result.most }
+  claim is_overlap(findings, result)
 
   var span = findings[0].tried
   for finding in findings { span = span.overlap(finding.tried) }
   span
+}
+
+proof fn the_overlap_passes(
+  sweep: Sweep,
+  market: Market,
+  label: Label,
+  findings: [Finding],
+  overlap: Span,
+) {
+  require are_all_findings(sweep, market, label, findings) and is_overlap(findings, overlap)
+
+  claim every weight: Int {
+    if sweep.tries(weight) {
+      passes(sweep.at(weight), market, label) == overlap.has(weight)
+    }
+  } by {
+    findings_decide(sweep, market, label, findings, weight)
+  }
 }
 
 proof fn findings_decide(
@@ -257,6 +279,10 @@ proof fn findings_decide(
     asks_for(label, market, sweep.at(weight), requirement)
       == asks_for(label, market, sweep.recipe, requirement)
   }
+}
+
+fn range_of(pair: Pair, passing: Span, take beyond: List<Trial>) -> Range {
+  Range { least: weights_at(pair, passing.least), most: weights_at(pair, passing.most), beyond }
 }
 
 fn weights_at(pair: Pair, weight: Milligrams) -> Weights {

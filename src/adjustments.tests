@@ -33,7 +33,11 @@ test "a range has the least and the most tried weights that pass" {
   found = range(stew(), for_puppies, 7)
   expect found.least == Weights { varied: 63, against: 37 }
   expect found.most == Weights { varied: 77, against: 23 }
-  expect answer(stew(), for_puppies, 50) is :no_weight(..)
+}
+
+test "with none, the answer has the range that the smallest step finds" {
+  expect answer(stew(), for_puppies, 50) is :no_weight(_, finer)
+    and finer == Range { ..range(stew(), for_puppies, smallest_step), beyond: [] }
 }
 
 test "the weights beyond it are judged, if they're tried" {

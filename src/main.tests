@@ -537,7 +537,8 @@ test "an ingredient's unknown values block nothing at 0 kg, if that's tried" wit
       ["At 439 kg:"],
     )
 
-    expect adjusted(recipe, "{thigh} --step 3") == no_weight("chicken thigh", [unknown_dha])
+    expect adjusted(recipe, "{thigh} --step 3")
+      == no_weight("chicken thigh", [unknown_dha, "a step of 0.000001 kg finds 440 to 440 kg"])
   })
 }
 

@@ -1,7 +1,7 @@
 // Words the library's verdicts for people to read.
 import printf
 import unicode
-import ./adjustments { Adjustment, Trial }
+import ./adjustments { Adjustment, Range, Trial, smallest_step }
 import ./labels { Assessment, LabelVerdict }
 import ./life_stages { Limit, NutrientBlocker, StageVerdict, StageVerdicts }
 import ./naming { NameBlocker, NameVerdict, Whole, in_words }
@@ -200,13 +200,23 @@ fn adjustment_text(batch: Batch, adjustment: Adjustment) -> Text {
   against = batch.recipe.ingredients[adjustment.against].name
   match adjustment.answer {
     :range(range) => {
-      weights = "{number_text(range.least.varied)} to {number_text(range.most.varied)} kg"
       rest = "{number_text(range.least.against)} to {number_text(range.most.against)} kg"
-      line("{varied}: {weights}, with {rest} of {against}") + range.beyond.map(trial_text).join("")
+      line("{varied}: {varied_weights(range)}, with {rest} of {against}")
+        + range.beyond.map(trial_text).join("")
     }
-    :no_weight(reasons, _) => line("{varied}: no weight passes")
-      + reasons.map(reason => "  - " + line(no_weight_reason(reason))).join("")
+    :no_weight(reasons, finer) => {
+      var points = reasons.map(no_weight_reason)
+      if finer is some(range) {
+        points.push("a step of {number_text(smallest_step)} kg finds {varied_weights(range)}")
+      }
+
+      line("{varied}: no weight passes") + points.map(point => "  - " + line(point)).join("")
+    }
   }
+}
+
+fn varied_weights(range: Range) -> Text {
+  "{number_text(range.least.varied)} to {number_text(range.most.varied)} kg"
 }
 
 fn trial_text(trial: Trial) -> Text {
