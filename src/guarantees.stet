@@ -1,6 +1,6 @@
 // Harm that must never happen, stated about the library's own functions without restating its
 // rules. What water can't do is in water_guarantees.stet.
-import ./adjust_rules { Sweep, is_in_range }
+import ./adjust_rules { Sweep, is_in_range, passes }
 import ./adjustments { Adjustment, Request, adjust, sweep_of }
 import ./labels { Label, Market, assess, can_be_checked, check_label }
 import ./life_stages { Limit, Profile, check_limit, check_stage }
@@ -9,6 +9,7 @@ import ./naming { Named, NamingRule, check_name }
 import ./nutrient_rules { content, is_complete, meets }
 import ./nutrition { Measure, restate }
 import ./recipe { Batch, Name, Recipe }
+import ./recipe_rules { is_acceptable }
 import ./spelling { reading }
 
 // Something that a limit needs is missing from an analysis or from the cooking losses.
@@ -154,6 +155,7 @@ pub proof fn a_range_is_just_what_is_permitted(
   }
 
   prove can_be_checked(mixed, market, label) == can_be_checked(batch.recipe, market, label)
+  prove if passes(mixed, market, label) { is_acceptable(mixed) }
 }
 
 // If any weight gets the label permitted, tried or not, nobody is just told that none passes.
