@@ -8,12 +8,12 @@ None.
 2. An all-stages claim passes only if every listed life stage passes.
 3. Adding plain water never changes a dry-weight verdict or a share without water, and never earns a name. The recipe is still accepted if its batch weight goes up by as much.
 4. Ingredient weights sum exactly to the batch weight, or the recipe is refused.
-5. An unknown nutrient value never supports a claim.
+5. An unknown nutrient value never supports a claim. Under `rest_is_zero`, a forgotten figure is 0, and isn't unknown.
 6. A food is never named after an ingredient that it lacks, or has less of than the naming rule asks.
 7. Every claim that's blocked says which nutrient or ingredient blocks it, and what it says is true.
 8. Every claim that the command is given is checked, or the call is refused.
-9. A second spelling never hides a nutrient's figure, an ingredient or a life stage from a verdict.
-10. No verdict is given on a cooked food that has no dry matter, more of a nutrient than dry matter, or a known energy outside 1,000 to 10,000 kcal per kg dry weight. Rounding never decides.
+9. A second spelling never hides a nutrient's figure, an ingredient or a life stage from a verdict. Other ways of typing a name, such as `Ca` for `calcium`, are different names.
+10. No verdict is given on a cooked food that has no dry matter, more of a known nutrient than dry matter, or a known energy outside 1,000 to 10,000 kcal per kg dry weight. Rounding never decides.
 11. An ingredient with more than 96% moisture never earns a name.
 12. In a market that lists its species, no profile or naming rule is for a species outside the list, or the market is refused.
 13. `label` permits the label at every tried weight in a range that `adjust` gives, and at no other tried weight. "No weight passes" means that no tried weight does. Rounding never decides.
@@ -40,14 +40,14 @@ None.
 - A ratio to a nutrient that the food has none of is blocked, even if it's only a minimum.
 - Energy comes from the analyses, and is never estimated from protein and fat.
 - Plain water holds nothing, even where its analysis says `null`.
-- Names of nutrients, species, stages, styles and ingredients match exactly, including their case. So a file is refused if it spells one of a recipe's nutrients, one species, one species' life stage, one style or one `counts_as` in two ways. README.md says what a second spelling is.
+- Names of nutrients, species, stages, styles and ingredients match exactly, including their case. So a file is refused if it spells one of a recipe's nutrients, one species, one species' life stage, one style, one wording or one `counts_as` in two ways. README.md says what a second spelling is.
 - The invisible characters are white space, control characters and those that Unicode lets a font ignore. Any other is visible, even the Braille pattern with no dots.
 - Every mark on a Greek letter is taken for an accent, except the iota subscript, which reads as the iota that it is in capitals.
 - A market's nutrients aren't checked for second spellings. A limit on one that the recipe spells another way is blocked, as it has no analysis.
 - An ingredient counts as at most one thing, and ingredients that count as the same thing add up. A name can't list one twice.
 - If a named ingredient is absent, the name's blockers list only what's absent, and not the shares or the order.
 - A rule with a minimum share of 0, as for a flavour, still needs the ingredient to be present.
-- A recipe is refused if an ingredient has more of one nutrient than it has dry matter, if a nutrient has no unit, or if plain water has energy, nutrients or a `counts_as`.
+- A recipe is refused if an ingredient has more of one known nutrient than it has dry matter, if a nutrient in an analysis has no unit, or if plain water has energy, nutrients or a `counts_as`.
 - A market is refused if a profile has no limits, a limit has no bound or a minimum above its maximum, or a life stage, a style or a wording is listed twice. It's also refused if a life stage is called "all", "all stages" or "all life stages".
 - A market's list of species may repeat one. An empty list is still a list, so every recipe is refused under it.
 - A file is refused if it has an unknown or repeated field, a blank name, or a number with too many decimal places.

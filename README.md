@@ -75,13 +75,19 @@ The field speaks for that ingredient's nutrients alone. One that's listed as `nu
 ## Slips that are refused
 Each of these gets exit code 2, a reason and no verdicts, and the library refuses it too. A value that's exactly on a limit is accepted.
 - **Energy in the wrong unit.** The cooked food has less than 1,000 or more than 10,000 kcal per kg dry weight. If its energy is unknown, this isn't checked, and limits by energy are blocked.
-- **A food that can't exist.** After cooking it has no dry matter, as with plain water alone, or a nutrient weighs more than the dry matter, whether or not a profile limits it. Each nutrient is taken alone. Those that are unknown or in IU aren't checked.
+- **A food that can't exist.** After cooking it has no dry matter, as with plain water alone, or a known nutrient weighs more than the dry matter, whether or not a profile limits it. Each nutrient is taken alone. Those that are unknown or in IU aren't checked.
 - **Broth as meat.** An ingredient with more than 96% moisture has a `counts_as`. Without one, broth is an ordinary ingredient, and isn't plain water.
 - **A misspelled species.** The market lists its species, and a profile's, a naming rule's or the recipe's isn't exactly one of them. That goes even for a label with only a name.
 - **A second spelling.** A recipe spells one `counts_as` in two ways, or one nutrient anywhere among its units, analyses and cooking losses. Or a market does so with a species, one species' life stage, a style or a wording. Two spellings differ only in case, spacing, invisible or control characters, or how an accent is encoded. I, İ, ı and i are one letter, and accents on Greek letters are ignored. Other accents tell names apart.
 - **A blank name.** It has nothing visible.
 
-A wrong figure that's inside these limits is still believed. So is a `counts_as`, and so is a species in a market with no list, where all stages for `dog` skips a profile for `dogs`.
+## What isn't caught
+- Any other wrong figure is believed. So is a `counts_as`, and so is a species in a market with no list, where all stages for `dog` skips a profile for `dogs`.
+- Other ways of typing a name, such as `Ca` for `calcium` or `bœuf` for `boeuf`, are different names.
+- Under `rest_is_zero`, a forgotten figure is 0.
+- A cooking loss for some other nutrient, with no unit, is ignored.
+- Only a known nutrient is checked against the dry matter. One unknown value turns off that nutrient's check in the cooked food.
+- Two styles with different ingredients can give the same words, each with its own verdict. For example, `*` with "chicken meal" reads like `* meal` with "chicken".
 
 ## The library
 Its entry points are in [src/labels.stet](src/labels.stet). It reads no files and prints nothing. From a module in src/:
@@ -148,7 +154,7 @@ These hold for every input, in exact arithmetic. They take the figures and names
 
 **Spelling** ([src/guarantees.stet](src/guarantees.stet))
 - Two spellings that the program takes for one name never leave a life stage out of an all-stages claim, an ingredient out of a permitted name's weights, or a figure or a cooking loss out of a limit that passes. Which spellings those are is only tested.
-- This doesn't cover a real misspelling, such as `dgo`. That's taken for something else, unless it's a species that the market's list lacks.
+- This doesn't cover a real misspelling, such as `dgo`, or another way of typing a name, such as `Ca`. That's taken for something else, unless it's a species that the market's list lacks.
 
 **Water** ([src/water_guarantees.stet](src/water_guarantees.stet))
 - Two accepted recipes that differ only in their plain water, on any number of lines, get the same verdict on each limit, each life stage and all stages. They have the same shares without water.
@@ -170,7 +176,7 @@ These hold for every input, in exact arithmetic. They take the figures and names
 - The rest of the printed text: that each verdict is printed, in order and beside its own subject, the product's name, the wording and rounding of the reasons, which nutrients the line for all life stages names, the table of nutrients, and the cooked weight and moisture.
 - For `adjust`: its printed lines and their order, including the one about the smallest step, the verdicts on the weights beyond a range, that two clashing requirements are the ones that need the most and allow the least, that a reason names all of its unknowns, and that absence is all that's said of a name.
 - That leaving out zeros changes nothing else in an answer, such as which reason is given, or the printed text. Whole answers are compared on generated recipes.
-- That a market's life stages and wordings can't give a report two verdicts on the same words, and that a nutrient's name can't pass for a verdict.
+- That a market can't list one life stage or one wording twice, or call a life stage "all life stages", and that a nutrient's name can't pass for a verdict.
 - The other exit codes, and the reason that's given for refusing a recipe or a species, with its figure or name.
 
 The verdicts, both as data and as printed, are also compared with a plain model on generated recipes, and the printed ones with Python's fractions on a recipe of 1,000 ingredients. That report takes 0.2 s, and one of 10,000 ingredients takes 5 s.
@@ -178,4 +184,4 @@ The verdicts, both as data and as printed, are also compared with a plain model 
 `adjust` is compared with trying every weight on generated recipes, and with Python's fractions on fifty ingredients and 360 bounds at the smallest step. That takes 0.2 s. The step doesn't affect the time, but without `--vary` it grows with the square of the number of ingredients, to about a minute for 1,000.
 
 ## What's checked at run time
-The ranges of numbers, that names aren't blank, and the rules on a market's tables. JSON that breaks one is refused, and code that builds such a value panics.
+The ranges of numbers, that names aren't blank, and the rules on a market's tables, such as that each species is spelled one way. JSON that breaks one is refused, and code that builds such a value panics.

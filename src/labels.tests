@@ -118,3 +118,11 @@ test "rules for two species still can't share a style or a wording, or spell one
   (good, bad) = each((`"feast"`, `"dinner"`), ("* feast", "* dinner"), ("cat", "Dog"), ("cat", " "))
   expect json.decode_strict<Market>(source.replace(good, bad)) fails json.Error { .. }
 }
+
+test "two styles can give the same words for different ingredients, each with its own verdict" {
+  var recipe = stew()
+  recipe.ingredients[1].counts_as = "chicken dinner"
+  names = assess(batch_of(recipe), market()).names
+  same = names.filter(each => each.product_name == "chicken dinner")
+  expect same.map(each => (each.style, each.is_permitted())) == [("dinner", true), ("pure", false)]
+}

@@ -18,6 +18,7 @@ test "a letter, an accent or a digit does" {
   expect reading(one) != reading(other)
 }
 
+expect find_two_spellings(["calcium", "Ca", "boeuf", "bœuf", "チキン", "ﾁｷﾝ"]) is none
 expect find_two_spellings(["dog", "cat", "dog"]) is none
 expect find_two_spellings(["dog", "cat", "Cat", "Dog"]) == ("cat", "Cat")
 

@@ -1,5 +1,6 @@
-// Whatever a market calls its life stages and names, a report never has two verdicts on the same
-// words. If it did, a claim that one of them blocks could be printed on the strength of the other.
+// However a market spells its life stages and wordings, a report never has two verdicts on one of
+// them. If it did, a claim that one blocks could be printed on the strength of the other. Two
+// wordings can still give the same words with different ingredients.
 import json
 import ./fixtures { batch_of, stew }
 import ./labels { Market, assess }
