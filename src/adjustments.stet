@@ -180,6 +180,8 @@ fn answer_for(pair: Pair, market: Market, label: Label, request: Request) -> Ans
   proof the_overlap_passes(pair.sweep(step), market, label, findings, passing)
   if passing.is_empty() {
     finest = overlap_of(exact)
+
+    // The same holds at the smallest step, which may find weights that this one jumps over.
     proof the_overlap_passes(pair.sweep(1), market, label, exact, finest)
     finer = if finest.is_empty() { none } else { range_of(pair, finest, []) }
     return :no_weight(reasons_for(pair, step, findings), finer)
