@@ -13,10 +13,26 @@ fn refusal(message: Str) -> CommandResult {
   CommandResult { exit_code: 2, stderr: "petlabel: {message}\n" }
 }
 
-// `report` refuses the files, and so does `label` with these options.
+// Every command refuses the files. `label` and `adjust` are given these options.
 fn expect_refusal(options: Str, message: Str) {
   expect run_command("report r m") == refusal(message)
   expect run_command("label r m {options}") == refusal(message)
+  expect run_command("adjust r m {options} --against water") == refusal(message)
+}
+
+// The command refused its input, and `words` are part of the reason.
+fn expect_complaint(result: CommandResult, words: Str) {
+  expect result.exit_code == 2 and result.stdout == "" and result.stderr.contains(words)
+}
+
+// Swaps some or all of the sample's 410 kg of water for an ingredient with these other fields.
+fn swap_water(recipe: Str, name: Str, kg: Kilograms, fields: Str) -> Text {
+  var lines: List<Text> = ["\{\"name\": \"{name}\", \"kg\": {kg}, {fields}}"]
+  if kg < 410 {
+    lines.push("\{\"name\": \"water\", \"kg\": {410 - kg}, \"moisture\": 100}")
+  }
+
+  recipe.replace(`{"name": "water", "kg": 410, "moisture": 100}`, lines.join(", "))
 }
 
 test "the sample's report" with scenarios {
@@ -62,7 +78,7 @@ test "a blocked label exits with 1, and says what blocks it" with scenarios {
 test "the report and the label agree once every life stage passes" with scenarios {
   with_tool(() => {
     write_file("m", market_json.replace(`"max": 18`, `"max": 20`))
-    write_file("r", recipe_json.replace(`"DHA": null`, `"DHA": 0`))
+    write_file("r", known_sample())
     expect run_command("report r m").stdout
       .contains("\n  permitted  complete for all life stages\n\nNames\n")
 
@@ -83,8 +99,7 @@ test "a label that can't be checked exits with 2" with scenarios {
   )
 
   with_tool(() => {
-    result = run_command("label r m {options}")
-    expect result.exit_code == 2 and result.stdout == "" and result.stderr.contains(message)
+    expect_complaint(run_command("label r m {options}"), message)
   })
 }
 
@@ -128,26 +143,21 @@ test "a bad recipe is refused, with the reason" with scenarios {
 test "a misspelled field is refused, and doesn't drop a limit" with scenarios {
   with_tool(() => {
     write_file("m", market_json.replace(`"max": 18`, `"maxx": 18`))
-    result = run_command("report r m")
-    expect result.exit_code == 2 and result.stdout == "" and result.stderr.contains("maxx")
+    expect_complaint(run_command("report r m"), "maxx")
   })
 }
 
 test "all stages can't skip a life stage whose species is spelled another way" with scenarios {
-  // The sample has too much calcium for this life stage.
-  stage = `, "life_stage": "large-breed puppy"`
-  species = each(`"Dog"`, `"dog "`)
   with_tool(() => {
-    write_file("m", market_json.replace(`"dog"` + stage, species + stage))
-    expect run_command(each("label r m --all-stages", "report r m"))
-      == refusal(`m: "profiles": spells one species in two ways`)
+    write_file("m", large_breeds_as(market_json, each("Dog", "dog ")))
+    expect_refusal("--all-stages", `m: "profiles": spells one species in two ways`)
   })
 }
 
 test "a name's order can't leave out an ingredient that's spelled another way" with scenarios {
   // There's 440 kg of chicken and 120 kg of rice. The thigh is 380 kg of that chicken.
   with_tool(() => {
-    write_file("r", recipe_json.replace(`"chicken", "kcal": 1700`, `"Chicken", "kcal": 1700`))
+    write_file("r", chicken_counting_as("Chicken", "chicken"))
     expect run_command("label r m --named rice --named chicken --style dinner")
       == refusal(`r: ingredients count as "Chicken" and as "chicken", so spell them one way`)
   })
@@ -267,10 +277,7 @@ test "a known energy is 1,000 to 10,000 kcal per kg dry weight, with any water" 
   })
 }
 
-// The sample, with broth in place of its water.
-fn with_broth(fields: Str) -> Text {
-  recipe_json.replace(`"water", "kg": 410, "moisture": 100`, `"beef broth", "kg": 410, ` + fields)
-}
+fn with_broth(fields: Str) -> Text { swap_water(recipe_json, "beef broth", 410, fields) }
 
 test "broth can't earn a meat name" with scenarios {
   with_tool(() => {
@@ -307,15 +314,15 @@ fn market_listing(species: Str?) -> Text {
   "\{{field}\"profiles\"{tables}"
 }
 
-// The sample has too much calcium for this life stage.
-fn misspell_large_breeds(market: Str) -> Text {
+// Gives the large-breed puppy's profile this species. The sample has too much calcium for it.
+fn large_breeds_as(market: Str, species: Str) -> Text {
   stage = `, "life_stage": "large-breed puppy"`
-  market.replace(`"dog"` + stage, `"dogs"` + stage)
+  market.replace(`"dog"` + stage, "\"{species}\"{stage}")
 }
 
 test "a misspelled species can't drop a life stage if the market lists its species" with scenarios {
   with_tool(() => {
-    write_file("m", misspell_large_breeds(market_listing(`["dog"]`)))
+    write_file("m", large_breeds_as(market_listing(`["dog"]`), "dogs"))
     expect_refusal(
       each("--all-stages", "--stage adult", "--named chicken --style dinner"),
       "m: a profile is for dogs, which isn't in the market's list of species",
@@ -325,7 +332,7 @@ test "a misspelled species can't drop a life stage if the market lists its speci
 
 test "with no list, it's taken for another species" with scenarios {
   with_tool(() => {
-    write_file("m", misspell_large_breeds(market_listing(each(none, "null"))))
+    write_file("m", large_breeds_as(market_listing(each(none, "null")), "dogs"))
     expect run_command("label r m --all-stages").exit_code == 0
   })
 }
@@ -363,8 +370,10 @@ test "one life stage can't pass for all of them" with scenarios {
   // The sample meets this profile, but not the one for large-breed puppies.
   with_tool(() => {
     write_file("m", market_json.replace(`"adult"`, `"all life stages"`))
-    expect run_command(each(`label r m --stage "all life stages"`, "report r m"))
-      == refusal(`m: "profiles[0].life_stage": can't stand for all stages, so list each one`)
+    expect_refusal(
+      `--stage "all life stages"`,
+      `m: "profiles[0].life_stage": can't stand for all stages, so list each one`,
+    )
   })
 }
 
@@ -372,24 +381,24 @@ test "a name can't be blocked by one rule and permitted by another" with scenari
   // The sample is 1.4% salmon, and a dinner needs 25%.
   with_tool(() => {
     write_file("m", market_json.replace("* flavour", "* dinner"))
-    expect run_command(each("label r m --named salmon --style flavour", "report r m"))
-      == refusal(`m: "naming_rules": gives two styles the same wording`)
+    expect_refusal(
+      "--named salmon --style flavour",
+      `m: "naming_rules": gives two styles the same wording`,
+    )
   })
 }
 
 test "a nutrient with a blank name is refused" with scenarios {
   with_tool(() => {
     write_file("r", recipe_json.replace(`"DHA": "g"`, `"DHA": "g", " ": "g"`))
-    result = run_command(each("report r m", "label r m --stage adult"))
-    expect result.exit_code == 2 and result.stdout == "" and result.stderr.contains("blank")
+    expect_complaint(run_command(each("report r m", "label r m --stage adult")), "blank")
   })
 }
 
 test "so is a cooking loss with a blank name" with scenarios {
   with_tool(() => {
     write_file("r", recipe_json.replace(`"DHA": 10}`, `"DHA": 10, " ": 90}`))
-    result = run_command("label r m --stage adult")
-    expect result.exit_code == 2 and result.stdout == "" and result.stderr.contains("blank")
+    expect_complaint(run_command("label r m --stage adult"), "blank")
   })
 }
 
@@ -650,8 +659,10 @@ test "adjust refuses bad options and files with 2" with scenarios {
 
   options = "{full_label} {mix_against_rice} --step 0.1"
   with_tool(() => {
-    result = adjusted(known_sample().replace(good, bad), options.replace(good, bad))
-    expect result.exit_code == 2 and result.stdout == "" and result.stderr.contains(message)
+    expect_complaint(
+      adjusted(known_sample().replace(good, bad), options.replace(good, bad)),
+      message,
+    )
   })
 }
 
@@ -676,13 +687,6 @@ fn short_sample() -> Text {
 
 fn short_sample_with_oil(from: Str, to: Str) -> Text {
   short_sample().replace(short_oil, short_oil.replace(from, to))
-}
-
-fn short_sample_with(ingredient: Str, water_kg: Int) -> Text {
-  short_sample().replace(
-    `{"name": "water", "kg": 410`,
-    ingredient + `, {"name": "water", "kg": ` + "{water_kg}",
-  )
 }
 
 test "a recipe that leaves out its zeros gets the report of one that writes them" with scenarios {
@@ -714,10 +718,7 @@ test "rest_is_zero speaks for its own ingredient alone" with scenarios {
   })
 }
 
-const limestone = `
-  {"name": "limestone", "kg": 5, "moisture": 0, "kcal": 0,
-   "nutrients": {"calcium": 380}, "rest_is_zero": true}
-  `
+const limestone = `"moisture": 0, "kcal": 0, "nutrients": {"calcium": 380}, "rest_is_zero": true`
 
 test "the one figure that an ingredient lists still counts" with scenarios {
   stdout = """
@@ -728,7 +729,7 @@ test "the one figure that an ingredient lists still counts" with scenarios {
 
     """
   with_tool(() => {
-    write_file("r", short_sample_with(limestone, water_kg: 405))
+    write_file("r", swap_water(short_sample(), "limestone", 5, limestone))
     expect run_command("label r m --stage adult") == CommandResult { exit_code: 1, stdout }
   })
 }
@@ -744,16 +745,15 @@ test "an ingredient that leaves out its zeros can be varied" with scenarios {
     """
   options = "--stage adult --vary limestone --against water --step 0.1"
   with_tool(() => {
-    expect adjusted(short_sample_with(limestone, water_kg: 405), options)
+    expect adjusted(swap_water(short_sample(), "limestone", 5, limestone), options)
       == CommandResult { stdout }
   })
 }
 
 test "with rest_is_zero, the nutrients may be missing or empty" with scenarios {
-  cellulose = `{"name": "cellulose", "kg": 30, "moisture": 5, "kcal": 0, "rest_is_zero": true`
-    + each("}", `, "nutrients": {}}`)
+  cellulose = `"moisture": 5, "kcal": 0, "rest_is_zero": true` + each("", `, "nutrients": {}`)
   with_tool(() => {
-    write_file("r", short_sample_with(cellulose, water_kg: 380))
+    write_file("r", swap_water(short_sample(), "cellulose", 30, cellulose))
     result = run_command("label r m --all-stages")
     expect result.exit_code == 0 and result.stdout.starts_with("The label is permitted\n")
 
@@ -789,8 +789,7 @@ test "rest_is_zero is true or false, and the listed figures are still checked" w
 
   with_tool(() => {
     write_file("r", short_sample_with_oil(good, bad))
-    result = run_command("report r m")
-    expect result.exit_code == 2 and result.stdout == "" and result.stderr.contains(message)
+    expect_complaint(run_command("report r m"), message)
   })
 }
 
@@ -811,17 +810,6 @@ test "a nutrient with no unit gets the same reasons as with the zeros written ou
   })
 }
 
-// Every command refuses the files.
-fn expect_refusal_by_all(options: Str, message: Str) {
-  expect_refusal(options, message)
-  expect run_command("adjust r m {options} --against water") == refusal(message)
-}
-
-// The sample, with 5 kg of its water swapped for this limestone.
-fn with_limestone(ingredient: Str) -> Text {
-  recipe_json.replace(`{"name": "water", "kg": 410`, ingredient + `, {"name": "water", "kg": 405`)
-}
-
 fn two_nutrient_spellings(one: Str, other: Str) -> Text {
   "r: a nutrient is written as \"{one}\" and as \"{other}\", so spell it one way"
 }
@@ -830,13 +818,13 @@ test "a second spelling of calcium can't hide it from a maximum" with scenarios 
   spelled = each("Calcium", "calcium ")
   zeros = `, "protein": 0, "fat": 0, "calcium": 0, "phosphorus": 0, "thiamine": 0, "vitamin D": 0, "DHA": 0}`
   short = limestone.replace("calcium", spelled)
-  ingredient = each(short, short.replace(`}, "rest_is_zero": true`, zeros))
+  fields = each(short, short.replace(`}, "rest_is_zero": true`, zeros))
   units = each("\"DHA\": \"g\", \"{spelled}\": \"g\"", `"DHA": "g"`)
   with_tool(() => {
-    write_file("r", with_limestone(ingredient).replace(`"DHA": "g"`, units))
-    expect_refusal_by_all("--stage adult", two_nutrient_spellings("calcium", spelled))
+    write_file("r", swap_water(recipe_json, "limestone", 5, fields).replace(`"DHA": "g"`, units))
+    expect_refusal("--stage adult", two_nutrient_spellings("calcium", spelled))
 
-    write_file("r", with_limestone(limestone))
+    write_file("r", swap_water(recipe_json, "limestone", 5, limestone))
     result = run_command("label r m --stage adult")
     expect result.exit_code == 1
     expect result.stdout.contains("is 26.475 g per kg")
@@ -847,7 +835,7 @@ test "a second spelling of calcium can't hide it from a maximum" with scenarios 
 test "nor can one hide a cooking loss, though some other nutrient's is ignored" with scenarios {
   with_tool(() => {
     write_file("r", recipe_json.replace(`"DHA": 10}`, `"DHA": 10, "Thiamine": 95}`))
-    expect_refusal_by_all("--stage adult", two_nutrient_spellings("thiamine", "Thiamine"))
+    expect_refusal("--stage adult", two_nutrient_spellings("thiamine", "Thiamine"))
 
     write_file("r", recipe_json.replace(`"DHA": 10}`, `"DHA": 10, "zinc": 95}`))
     expect run_command("label r m --stage adult").exit_code == 0
@@ -879,11 +867,11 @@ test "Turkish or Greek capitals, or a control character, can't hide an ingredien
 
 test "nor can they hide a life stage" with scenarios {
   (other, usual) = each(("KEDİ", "kedi"), ("ΣΚΥΛΟΣ", "σκύλος"), (`dog\u007f`, "dog"))
-  market = misspell_large_breeds(market_listing(none)).replace("dog", usual)
+  market = large_breeds_as(market_listing(none), other).replace(`"dog"`, "\"{usual}\"")
   with_tool(() => {
     write_file("r", recipe_json.replace("dog", usual))
-    write_file("m", market.replace("\"{usual}s\"", "\"{other}\""))
-    expect_refusal_by_all("--all-stages", `m: "profiles": spells one species in two ways`)
+    write_file("m", market)
+    expect_refusal("--all-stages", `m: "profiles": spells one species in two ways`)
   })
 }
 
@@ -898,7 +886,7 @@ test "a name with nothing visible is blank" with scenarios {
   name = each(`"\u00ad"`, `"\u200e"`, `"\u0000 \u007f"`)
   with_tool(() => {
     write_file("r", recipe_json.replace(`"rice"`, name))
-    expect_refusal_by_all("--stage adult", `r: "ingredients[2].counts_as": can't be blank`)
+    expect_refusal("--stage adult", `r: "ingredients[2].counts_as": can't be blank`)
   })
 }
 
@@ -955,13 +943,13 @@ test "a rule's species has to be in the market's list, and be spelled one way" w
   with_tool(() => {
     write_file("r", mostly_chicken(each("cat", "dog")))
     write_file("m", market_with_cats(dogs_and_cats, pure_for: `"dogs"`))
-    expect_refusal_by_all(
+    expect_refusal(
       "--stage adult",
       "m: a naming rule is for dogs, which isn't in the market's list of species",
     )
 
     write_file("m", market_with_cats(none, pure_for: `"Dog"`))
-    expect_refusal_by_all("--stage adult", "m: spells one species in two ways")
+    expect_refusal("--stage adult", "m: spells one species in two ways")
   })
 }
 
@@ -983,15 +971,12 @@ test "the all-stages line blames what's unknown, and not what's stated against i
   })
 }
 
-const vitamin_d3 = `
-  {"name": "vitamin D3", "kg": 0.0005, "moisture": 0, "kcal": 0,
-   "nutrients": {"vitamin D": 1000000000}, "rest_is_zero": true}
-  `
+const vitamin_d3 =
+  `"moisture": 0, "kcal": 0, "nutrients": {"vitamin D": 1000000000}, "rest_is_zero": true`
 
 test "adjust says so if the step jumps over every weight that passes" with scenarios {
-  recipe = recipe_json
-    .replace(`"vitamin D": 12000`, `"vitamin D": 0`)
-    .replace(`{"name": "water", "kg": 410`, vitamin_d3 + `, {"name": "water", "kg": 409.9995`)
+  without_vitamin_d = recipe_json.replace(`"vitamin D": 12000`, `"vitamin D": 0`)
+  recipe = swap_water(without_vitamin_d, "vitamin D3", 0.0005, vitamin_d3)
   with_tool(() => {
     expect adjusted(recipe, `--stage adult --vary "vitamin D3" --against water`)
       == no_weight("vitamin D3", [
