@@ -2,8 +2,8 @@
 import server/scenarios { CommandResult, run_command, start_command, write_file }
 
 pub const recipe_json: Str = embed "../sample/recipe.json"
-const market_json: Str = embed "../sample/market.json"
-const sample_report: Str = embed "../sample/report.txt"
+pub const market_json: Str = embed "../sample/market.json"
+pub const sample_report: Str = embed "../sample/report.txt"
 
 // The sample, with no unknown value.
 pub fn known_sample() -> Text { recipe_json.replace(`"DHA": null`, `"DHA": 0`) }
@@ -18,12 +18,12 @@ pub fn adjusted(recipe: Str, options: Str) -> CommandResult {
   run_command("adjust r m {options}")
 }
 
-fn refusal(message: Str) -> CommandResult {
+pub fn refusal(message: Str) -> CommandResult {
   CommandResult { exit_code: 2, stderr: "petlabel: {message}\n" }
 }
 
 // Every command refuses the files. `label` and `adjust` are given these options.
-fn expect_refusal(options: Str, message: Str) {
+pub fn expect_refusal(options: Str, message: Str) {
   expect run_command("report r m") == refusal(message)
   expect run_command("label r m {options}") == refusal(message)
   expect run_command("adjust r m {options} --against water") == refusal(message)
@@ -153,22 +153,6 @@ test "a misspelled field is refused, and doesn't drop a limit" with scenarios {
   with_tool(() => {
     write_file("m", market_json.replace(`"max": 18`, `"maxx": 18`))
     expect_complaint(run_command("report r m"), "maxx")
-  })
-}
-
-test "all stages can't skip a life stage whose species is spelled another way" with scenarios {
-  with_tool(() => {
-    write_file("m", large_breeds_as(market_json, each("Dog", "dog ")))
-    expect_refusal("--all-stages", `m: "profiles": spells one species in two ways`)
-  })
-}
-
-test "a name's order can't leave out an ingredient that's spelled another way" with scenarios {
-  // There's 440 kg of chicken and 120 kg of rice. The thigh is 380 kg of that chicken.
-  with_tool(() => {
-    write_file("r", chicken_counting_as("Chicken", "chicken"))
-    expect run_command("label r m --named rice --named chicken --style dinner")
-      == refusal(`r: ingredients count as "Chicken" and as "chicken", so spell them one way`)
   })
 }
 
@@ -317,62 +301,16 @@ test "broth that counts as nothing is an ordinary ingredient, and not plain wate
 }
 
 // The sample's tables, with this list of species or with no such field.
-fn market_listing(species: Str?) -> Text {
+pub fn market_listing(species: Str?) -> Text {
   tables = market_json.cut_text(`"profiles"`).1 else panic("the sample has profiles")
   field = if species is some(list) { "\"species\": {list}, " } else { "" }
   "\{{field}\"profiles\"{tables}"
 }
 
 // Gives the large-breed puppy's profile this species. The sample has too much calcium for it.
-fn large_breeds_as(market: Str, species: Str) -> Text {
+pub fn large_breeds_as(market: Str, species: Str) -> Text {
   stage = `, "life_stage": "large-breed puppy"`
   market.replace(`"dog"` + stage, "\"{species}\"{stage}")
-}
-
-test "a misspelled species can't drop a life stage if the market lists its species" with scenarios {
-  with_tool(() => {
-    write_file("m", large_breeds_as(market_listing(`["dog"]`), "dogs"))
-    expect_refusal(
-      each("--all-stages", "--stage adult", "--named chicken --style dinner"),
-      "m: a profile is for dogs, which isn't in the market's list of species",
-    )
-  })
-}
-
-test "with no list, it's taken for another species" with scenarios {
-  with_tool(() => {
-    write_file("m", large_breeds_as(market_listing(each(none, "null")), "dogs"))
-    expect run_command("label r m --all-stages").exit_code == 0
-  })
-}
-
-test "the recipe's species has to be in the list, even for only a name" with scenarios {
-  with_tool(() => {
-    write_file("r", recipe_json.replace(`"dog"`, `"cat"`))
-    write_file("m", market_listing(`["dog"]`))
-    expect_refusal(
-      "--named chicken --style dinner",
-      "m: the recipe is for cat, which isn't in the market's list of species",
-    )
-
-    write_file("m", market_listing(`["dog", "cat"]`))
-    expect run_command("label r m --named chicken --style dinner").exit_code == 0
-  })
-}
-
-test "a species with no profile has no report, whether or not it's in a list" with scenarios {
-  with_tool(() => {
-    write_file("r", recipe_json.replace(`"dog"`, `"cat"`))
-    write_file("m", market_listing(each(none, `["dog", "cat"]`)))
-    expect_refusal("--all-stages", "m: the market has no profile for the species cat")
-  })
-}
-
-test "a list doesn't change the report, even if a species has no profile" with scenarios {
-  with_tool(() => {
-    write_file("m", market_listing(each(none, `["dog"]`, `["dog", "cat"]`)))
-    expect run_command("report r m") == CommandResult { stdout: sample_report }
-  })
 }
 
 test "one life stage can't pass for all of them" with scenarios {
@@ -394,20 +332,6 @@ test "a name can't be blocked by one rule and permitted by another" with scenari
       "--named salmon --style flavour",
       `m: "naming_rules": gives two styles the same wording`,
     )
-  })
-}
-
-test "a nutrient with a blank name is refused" with scenarios {
-  with_tool(() => {
-    write_file("r", recipe_json.replace(`"DHA": "g"`, `"DHA": "g", " ": "g"`))
-    expect_complaint(run_command(each("report r m", "label r m --stage adult")), "blank")
-  })
-}
-
-test "so is a cooking loss with a blank name" with scenarios {
-  with_tool(() => {
-    write_file("r", recipe_json.replace(`"DHA": 10}`, `"DHA": 10, " ": 90}`))
-    expect_complaint(run_command("label r m --stage adult"), "blank")
   })
 }
 
@@ -495,7 +419,8 @@ test "rest_is_zero speaks for its own ingredient alone" with scenarios {
   })
 }
 
-const limestone = `"moisture": 0, "kcal": 0, "nutrients": {"calcium": 380}, "rest_is_zero": true`
+pub const limestone =
+  `"moisture": 0, "kcal": 0, "nutrients": {"calcium": 380}, "rest_is_zero": true`
 
 test "the one figure that an ingredient lists still counts" with scenarios {
   stdout = """
@@ -584,149 +509,6 @@ test "a nutrient with no unit gets the same reasons as with the zeros written ou
     written = adjusted(known_sample(), options)
     expect written.stdout.contains("zinc is unknown in chicken thigh, chicken liver, brown rice")
     expect adjusted(short_sample(), options) == written
-  })
-}
-
-fn two_nutrient_spellings(one: Str, other: Str) -> Text {
-  "r: a nutrient is written as \"{one}\" and as \"{other}\", so spell it one way"
-}
-
-test "a second spelling of calcium can't hide it from a maximum" with scenarios {
-  spelled = each("Calcium", "calcium ")
-  zeros = `, "protein": 0, "fat": 0, "calcium": 0, "phosphorus": 0, "thiamine": 0, "vitamin D": 0, "DHA": 0}`
-  short = limestone.replace("calcium", spelled)
-  fields = each(short, short.replace(`}, "rest_is_zero": true`, zeros))
-  units = each("\"DHA\": \"g\", \"{spelled}\": \"g\"", `"DHA": "g"`)
-  with_tool(() => {
-    write_file("r", swap_water(recipe_json, "limestone", 5, fields).replace(`"DHA": "g"`, units))
-    expect_refusal("--stage adult", two_nutrient_spellings("calcium", spelled))
-
-    write_file("r", swap_water(recipe_json, "limestone", 5, limestone))
-    result = run_command("label r m --stage adult")
-    expect result.exit_code == 1
-    expect result.stdout.contains("is 26.475 g per kg")
-      and result.stdout.contains("is 2.181 g per g")
-  })
-}
-
-test "nor can one hide a cooking loss, though some other nutrient's is ignored" with scenarios {
-  with_tool(() => {
-    write_file("r", recipe_json.replace(`"DHA": 10}`, `"DHA": 10, "Thiamine": 95}`))
-    expect_refusal("--stage adult", two_nutrient_spellings("thiamine", "Thiamine"))
-
-    write_file("r", recipe_json.replace(`"DHA": 10}`, `"DHA": 10, "zinc": 95}`))
-    expect run_command("label r m --stage adult").exit_code == 0
-  })
-}
-
-// The sample, whose thigh and liver count as these. They're in the text of JSON.
-fn chicken_counting_as(thigh: Str, liver: Str) -> Text {
-  recipe_json
-    .replace(`"chicken", "kcal": 1700`, "\"{thigh}\", \"kcal\": 1700")
-    .replace(`"chicken", "kcal": 1150`, "\"{liver}\", \"kcal\": 1150")
-}
-
-test "Turkish or Greek capitals, or a control character, can't hide an ingredient" with scenarios {
-  (thigh, liver) = each(
-    ("PİLİÇ", "piliç"),
-    ("SIĞIR", "sığır"),
-    ("ΚΟΤΟΠΟΥΛΟ", "κοτόπουλο"),
-    (`chicken\u0000`, "chicken"),
-  )
-
-  with_tool(() => {
-    write_file("r", chicken_counting_as(thigh, liver))
-    result = run_command("label r m --named rice --named {liver} --style dinner")
-    expect result.exit_code == 2 and result.stdout == ""
-    expect result.stderr.ends_with("and as \"{liver}\", so spell them one way\n")
-  })
-}
-
-test "nor can they hide a life stage" with scenarios {
-  (other, usual) = each(("KEDİ", "kedi"), ("ΣΚΥΛΟΣ", "σκύλος"), (`dog\u007f`, "dog"))
-  market = large_breeds_as(market_listing(none), other).replace(`"dog"`, "\"{usual}\"")
-  with_tool(() => {
-    write_file("r", recipe_json.replace("dog", usual))
-    write_file("m", market)
-    expect_refusal("--all-stages", `m: "profiles": spells one species in two ways`)
-  })
-}
-
-test "other accents still tell pineapple from coconut" with scenarios {
-  with_tool(() => {
-    write_file("r", chicken_counting_as("dứa", "dừa"))
-    expect run_command("label r m --named rice --named dừa --style dinner").exit_code == 0
-  })
-}
-
-test "a name with nothing visible is blank" with scenarios {
-  name = each(`"\u00ad"`, `"\u200e"`, `"\u0000 \u007f"`)
-  with_tool(() => {
-    write_file("r", recipe_json.replace(`"rice"`, name))
-    expect_refusal("--stage adult", `r: "ingredients[2].counts_as": can't be blank`)
-  })
-}
-
-const cat_profile = `
-  {"species": "cat", "life_stage": "adult",
-   "limits": [{"nutrient": "protein", "unit": "g", "per": "kg dry weight", "min": 260}]},
-  `
-
-// The sample's tables and one for cats, with this list of species. The pure rule is for `pure_for`.
-fn market_with_cats(listed: Str?, pure_for: Str) -> Text {
-  market_listing(listed)
-    .replace(`"profiles": [`, `"profiles": [` + cat_profile)
-    .replace(`dogs", "species": "dog"`, `dogs", "species": ` + pure_for)
-}
-
-// It has enough chicken for the pure rule.
-fn mostly_chicken(species: Str) -> Text {
-  recipe_json
-    .replace("dog", species)
-    .replace(`"kg": 380`, `"kg": 780`)
-    .replace(`"kg": 120`, `"kg": 5`)
-    .replace(`"kg": 410`, `"kg": 125`)
-}
-
-const dogs_and_cats = `["dog", "cat"]`
-const pure_chicken = "--named chicken --style pure"
-
-test "a cat food can't be named by a rule for dogs" with scenarios {
-  with_tool(() => {
-    write_file("m", market_with_cats(each(dogs_and_cats, none), pure_for: `"dog"`))
-    write_file("r", mostly_chicken("cat"))
-    expect run_command("label r m --named chicken --style dinner").exit_code == 0
-
-    refused = refusal("m: the market has no naming rule with the style pure for this species")
-    expect run_command("label r m {pure_chicken}") == refused
-    expect run_command("adjust r m {pure_chicken} --against water") == refused
-
-    names = run_command("report r m").stdout.lines().filter(line => line.ends_with(`"`))
-    expect names.size == 9 and not names.any(name => name.ends_with(`for dogs"`))
-  })
-}
-
-test "a rule applies to its own species, or with none, to all" with scenarios {
-  (species, pure_for) = each(("dog", `"dog"`), ("dog", "null"), ("cat", "null"))
-  with_tool(() => {
-    write_file("m", market_with_cats(dogs_and_cats, pure_for))
-    write_file("r", mostly_chicken(species))
-    expect run_command("label r m {pure_chicken}")
-      == CommandResult { stdout: "The label is permitted\n  permitted  \"chicken for dogs\"\n" }
-  })
-}
-
-test "a rule's species has to be in the market's list, and be spelled one way" with scenarios {
-  with_tool(() => {
-    write_file("r", mostly_chicken(each("cat", "dog")))
-    write_file("m", market_with_cats(dogs_and_cats, pure_for: `"dogs"`))
-    expect_refusal(
-      "--stage adult",
-      "m: a naming rule is for dogs, which isn't in the market's list of species",
-    )
-
-    write_file("m", market_with_cats(none, pure_for: `"Dog"`))
-    expect_refusal("--stage adult", "m: spells one species in two ways")
   })
 }
 
