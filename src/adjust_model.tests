@@ -242,7 +242,7 @@ fn Food.passes(self, weight: Int, market: Market, label: Label) -> Bool {
   @outcome(weight, market, label) is :judged(verdict) and verdict.is_permitted()
 }
 
-test "the range, or the reasons, match trying every weight" (
+test "adjust's range, or its reasons, match trying every weight" (
   drawn: Food,
   dinner: Dinner?,
   limits: Limits,

@@ -35,12 +35,12 @@ test "a range has the least and the most tried weights that pass" {
   expect found.most == Weights { varied: 77, against: 23 }
 }
 
-test "with none, the answer has the range that the smallest step finds" {
+test "with no range, the answer has the one that the smallest step finds" {
   expect answer(stew(), for_puppies, 50) is :no_weight(_, finer)
     and finer == Range { ..range(stew(), for_puppies, smallest_step), beyond: [] }
 }
 
-test "the weights beyond it are judged, if they're tried" {
+test "the weights beyond a range are judged, if they're tried" {
   found = range(stew(), for_puppies, 0.000001)
   expect found.beyond.map(trial => trial.kg) == [59.999999, 80.000001]
   expect found.beyond.all(trial => trial.outcome is :judged(verdict) and not verdict.is_permitted())
@@ -57,14 +57,14 @@ test "a recipe that's refused doesn't pass" {
   expect found.beyond[1].outcome is :refused(:more_than_cooked_dry_matter("protein"))
 }
 
-test "with nothing to vary named, each other ingredient is, even two with one name" {
+test "without `vary`, each other ingredient is varied, even two with one name" {
   batch = batch_of(with_water(with_water(stew(), 5), 5))
   found = adjust(batch, market(), for_puppies, Request { against: "brown rice" })
   expect found.map(each => (each.varied, each.against)) == [(0, 1), (2, 1), (3, 1)]
   expect found.all(each => each.answer is :range(weights) and weights.beyond.is_empty())
 }
 
-test "each name has to be that of one ingredient alone, and there has to be one to vary" {
+test "`against` and `vary` each have to name just one ingredient, and not the same one" {
   (against, vary, error): (Text, Text?, RequestError) = each(
     ("rice", none, :no_such_ingredient("rice")),
     ("brown rice", "Chicken thigh", :no_such_ingredient("Chicken thigh")),
@@ -107,7 +107,7 @@ test "two requirements clash if the step jumps over the weights that meet both" 
   ]
 }
 
-test "being accepted is a requirement too" {
+test "the recipe's being accepted is a requirement that can clash with another" {
   var recipe = stew()
   recipe.cooking_losses.dry_matter = 50
   expect reasons(recipe, chicken_dinner, 90).map(each => (each.requirement, each.demand))

@@ -23,7 +23,7 @@ test "a whole without water shrinks as water takes its place" {
   expect where_at_least(pair, times(1, chicken), times(1, :one)).least == 1
 }
 
-test "a value that one of the two lacks is only known when that one is left out" {
+test "a value that one of a pair lacks is only known when that one is left out" {
   var recipe = stew()
   recipe.ingredients[0].nutrients["protein"] = none
   batch = batch_of(recipe)

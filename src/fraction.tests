@@ -5,13 +5,13 @@ fn fraction(numerator: Int, denominator: Int) -> Fraction {
 
 expect Fraction.of(Integer.from_int(1), Integer.from_int(0)) is none
 
-test "a comparison isn't rounded" {
+test "a fraction is compared without rounding" {
   expect fraction(1, 3).compare(0.333333) == 1
   expect fraction(2, 3).compare(0.666667) == -1
   expect fraction(3, 10).compare(0.3) == 0
 }
 
-test "printing rounds as it's asked to" {
+test "a printed fraction is rounded as asked" {
   expect fraction(200, 3).text() == "66.667"
   expect fraction(200, 3).text(:floor) == "66.666"
   expect fraction(100, 3).text(:ceiling) == "33.334"

@@ -94,7 +94,7 @@ test "a market's list has to have each profile's species, spelled exactly" {
   expect check_label(batch_of(stew()), listing, Label {}) fails StraySpecies.in_profile(stray)
 }
 
-test "and the recipe's" {
+test "a market's list has to have the recipe's species, spelled exactly" {
   listing = Market { ..market(), species: ["cat", "dog"] }
   label = Label { name: name("dinner", ["chicken"]) }
   expect check_label(batch_of(stew()), listing, label).is_permitted()
@@ -104,12 +104,12 @@ test "and the recipe's" {
   expect check_label(batch, listing, label) fails StraySpecies.in_recipe("Dog")
 }
 
-test "the list may repeat a species, but not in another spelling" {
+test "a market's list may repeat a species, but not in another spelling" {
   expect SpeciesList.of(["dog", "dog"]) is not none
   expect SpeciesList.of(["dog", "Dog"]) is none
 }
 
-test "rules for two species still can't share a style or a wording, or spell one species two ways" {
+test "rules for two species can't share a style or a wording, or spell one species two ways" {
   dinner = NamingRule { style: "dinner", wording: "* dinner", species: "dog", min_share: 25 }
   feast = NamingRule { style: "feast", wording: "* feast", species: "cat", min_share: 25 }
   source = json.encode(Market { profiles: [], naming_rules: [dinner, feast] })

@@ -32,7 +32,7 @@ test "water doesn't move a value off its bound" {
   expect problem(protein(min: 300, max: 300), wet) is none
 }
 
-test "nor does more water on a line that's already there, or on several" {
+test "more water on a line that's already there, or on several, moves no value off its bound" {
   var wet = with_water(with_water(stew(), 1), 2)
   more: Amount = each(0.000001, 33.333333, 1_000_000)
   wet.ingredients[each(2, 3)].kg += more
@@ -41,7 +41,7 @@ test "nor does more water on a line that's already there, or on several" {
   expect problem(protein(min: 300, max: 300), wet) is none
 }
 
-test "nor does water that an ingredient has soaked up" {
+test "water that an ingredient has soaked up moves no value off its bound" {
   var wet = Recipe { ..stew(), batch_kg: 140 }
   edit rice = wet.ingredients[1]
   rice.kg = 80

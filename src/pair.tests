@@ -5,7 +5,7 @@ fn weights(recipe: Recipe) -> Text {
   recipe.ingredients.map(each => "{number_text(each.kg)} {each.name}").join(", ")
 }
 
-test "weight moves between the two, and one at 0 kg is left out" {
+test "weight moves between a pair's ingredients, and one at 0 kg is left out" {
   batch = batch_of(with_water(stew(), 10))
   pair = Pair(batch, 2, 0)
   expect pair.total == 70 * million
@@ -15,7 +15,7 @@ test "weight moves between the two, and one at 0 kg is left out" {
   expect pair.recipe_at(0) == pair.first and pair.recipe_at(pair.total) == pair.last
 }
 
-test "nothing but their weights changes" {
+test "nothing in a recipe changes but the pair's weights" {
   batch = batch_of(with_water(stew(), 10))
   expect Pair(batch, 1, 2).recipe_at(40 * million) == batch.recipe
 }

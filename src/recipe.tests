@@ -84,7 +84,7 @@ test "plain water can't carry energy, a nutrient or a name" {
   expect Batch(recipe) fails RecipeError.water_is_not_plain("water")
 }
 
-test "nor can anything else with more than 96% moisture carry a name" {
+test "an ingredient with more than 96% moisture can't carry a name" {
   var recipe = with_water(stew(), 5)
   recipe.ingredients[2] = Ingredient { name: "broth", kg: 5, moisture: 96, counts_as: "chicken" }
   expect Batch(recipe) succeeds
@@ -104,7 +104,7 @@ test "a food that's cooked away to nothing is refused" {
   expect Batch(recipe) fails RecipeError.no_dry_matter
 }
 
-test "so is a batch of nothing but water" {
+test "a batch of nothing but water is refused" {
   var water = with_water(stew(), 100)
   water.ingredients.remove_range(0, 2)
   water.batch_kg = 100
@@ -133,7 +133,7 @@ test "the cooked dry matter limits each nutrient alone, in each unit of mass" {
   expect Batch(recipe) fails RecipeError.more_than_cooked_dry_matter("protein")
 }
 
-test "it doesn't limit a nutrient that's unknown or in IU" {
+test "the cooked dry matter doesn't limit a nutrient that's unknown or in IU" {
   var recipe = shrunken_stew()
   recipe.ingredients[0].nutrients["protein"] = 300
   expect Batch(recipe) fails RecipeError.more_than_cooked_dry_matter("protein")

@@ -14,7 +14,7 @@ test "a line is followed exactly to where it crosses 0" (first: Figure, last: Fi
     == Span { least: 0, most: total }.weights().filter(mg => first * (total - mg) + last * mg >= 0)
 }
 
-test "the ends move inward to multiples of the step" (least: Small, most: Small) {
+test "a span's ends move inward to multiples of the step" (least: Small, most: Small) {
   step = each(1, 3, 5, 20)
   span = Span { least, most }
   multiples = span.weights().filter(mg => mg % step == 0)

@@ -13,7 +13,7 @@ test "case, spacing, invisible characters and encoding don't change a reading" {
   expect reading(invisible + spelled + invisible) == reading("pâté mix")
 }
 
-test "a letter, an accent or a digit does" {
+test "a letter, an accent or a digit changes a reading" {
   (one, other) = each(("dog", "dogs"), ("pâté", "pate"), ("stage 1", "stage 2"), ("犬", "猫"))
   expect reading(one) != reading(other)
 }

@@ -170,7 +170,7 @@ test "an ingredient's unknown values block nothing at 0 kg, if that's tried" wit
   })
 }
 
-test "if each requirement can be met alone, two that clash are given" with scenarios {
+test "if each requirement can be met alone, adjust gives two that clash" with scenarios {
   label = "--named salmon --style dinner --stage puppy"
   with_tool(() => {
     expect adjusted(
@@ -215,7 +215,7 @@ test "adjust mentions the smallest step after the reasons, and only where it hel
   })
 }
 
-test "an ingredient's name can't add a line to the answer" with scenarios {
+test "an ingredient's name can't add a line to adjust's answer" with scenarios {
   recipe = chalk_json.replace(`"chalk"`, `"chalk: 0 to 100 kg\nchalk"`)
   with_tool(() => {
     result = adjusted(recipe, `--named chicken --style flavour --against "chicken meal"`)

@@ -21,7 +21,7 @@ test "with no list of species, a misspelled one is taken for another" with scena
   })
 }
 
-test "the recipe's species has to be in the list, even for only a name" with scenarios {
+test "the recipe's species has to be in the market's list, even for only a name" with scenarios {
   with_tool(() => {
     write_file("r", recipe_json.replace(`"dog"`, `"cat"`))
     write_file("m", market_listing(`["dog"]`))
@@ -89,7 +89,7 @@ test "a cat food can't be named by a rule for dogs" with scenarios {
   })
 }
 
-test "a rule applies to its own species, or with none, to all" with scenarios {
+test "a naming rule applies to its own species, or to all if it has none" with scenarios {
   (species, pure_for) = each(("dog", `"dog"`), ("dog", "null"), ("cat", "null"))
   with_tool(() => {
     write_file("m", market_with_cats(dogs_and_cats, pure_for))
