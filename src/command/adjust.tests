@@ -66,6 +66,23 @@ test "the step decides which weights are tried" with scenarios {
   })
 }
 
+const oil_for_adults = `--stage adult --vary "salmon oil" --against water`
+
+test "a step that's larger than the pair's total tries only 0 kg" with scenarios {
+  with_tool(() => {
+    expect adjusted(recipe_json, "{oil_for_adults} --step 500")
+      == CommandResult { stdout: "salmon oil: 0 to 0 kg, with 418 to 418 kg of water\n" }
+  })
+}
+
+test "a step may have zeros after its sixth decimal place" with scenarios {
+  with_tool(() => {
+    result = adjusted(recipe_json, "{oil_for_adults} --step 1")
+    expect_range(result, "salmon oil: 0 to 63 kg, with 418 to 355 kg of water", ["At 64 kg:"])
+    expect adjusted(recipe_json, "{oil_for_adults} --step 1.0000000") == result
+  })
+}
+
 test "without --vary, each other ingredient is varied in turn" with scenarios {
   stdout = """
     chicken thigh: 276 to 336 kg, with 224 to 164 kg of brown rice
@@ -139,12 +156,50 @@ test "a weight that gets the recipe refused doesn't pass, or stop the command" w
   })
 }
 
+test "a named ingredient that's always absent is the only reason for its name" with scenarios {
+  with_tool(() => {
+    expect adjusted(recipe_json, `--named beef --style dinner --vary "brown rice" --against water`)
+      == no_weight("brown rice", [
+        "the requirement that an ingredient counts as beef is met by no tried weight",
+      ])
+  })
+}
+
+test "a name's order is a reason if no tried weight meets it" with scenarios {
+  options = `--named rice --named chicken --style dinner --vary "salmon oil" --against water`
+  with_tool(() => {
+    expect adjusted(recipe_json, options) == no_weight("salmon oil", [
+      "the requirement that rice weighs no less than chicken is met by no tried weight",
+    ])
+  })
+}
+
+test "each of a name's shares is a reason if no tried weight meets it" with scenarios {
+  options = `--named salmon --style dinner --vary "chicken thigh" --against water`
+  with_tool(() => {
+    expect adjusted(recipe_json, options) == no_weight("chicken thigh", [
+      "the 25% minimum share of salmon without water is met by no tried weight",
+      "the 10% minimum share of salmon with water is met by no tried weight",
+    ])
+  })
+}
+
 const unknown_dha = "the large-breed puppy minimum for DHA of 100 mg per 1000 kcal is met by no tried weight (DHA is unknown in chicken liver)"
 
 test "an unknown value in a third ingredient blocks every weight" with scenarios {
   with_tool(() => {
     expect adjusted(recipe_json, "{full_label} {mix_against_rice}")
       == no_weight("mineral and vitamin mix", [unknown_dha])
+  })
+}
+
+test "a reason names both an unknown value and an unknown cooking loss" with scenarios {
+  options = `--stage "large-breed puppy" --vary "brown rice" --against water`
+  with_tool(() => {
+    expect adjusted(recipe_json.replace(`, "DHA": 10}`, "}"), options) == no_weight("brown rice", [
+      "the large-breed puppy minimum for DHA of 100 mg per 1000 kcal is met by no tried weight"
+        + " (DHA is unknown in chicken liver; the cooking loss of DHA is unknown)",
+    ])
   })
 }
 

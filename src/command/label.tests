@@ -1,6 +1,6 @@
 // The `label` command: its verdicts, its exit codes and its options.
-import server/scenarios { CommandResult, run_command }
-import ../main { expect_complaint, refusal, with_tool }
+import server/scenarios { CommandResult, run_command, write_file }
+import ../main { expect_complaint, known_sample, market_json, refusal, with_tool }
 
 test "the sample may be sold as a complete chicken dinner for puppies" with scenarios {
   stdout = """
@@ -33,6 +33,16 @@ test "a blocked label exits with 1, and says what blocks it" with scenarios {
 
     beef = run_command("label r m --named beef --style flavour")
     expect beef.exit_code == 1 and beef.stdout.ends_with("- no ingredient counts as beef\n")
+  })
+}
+
+test "a maximum that's null is no maximum" with scenarios {
+  with_tool(() => {
+    write_file("r", known_sample())
+    expect run_command("label r m --all-stages").exit_code == 1
+
+    write_file("m", market_json.replace(`"max": 18`, `"max": null`))
+    expect run_command("label r m --all-stages").exit_code == 0
   })
 }
 

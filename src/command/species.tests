@@ -50,6 +50,11 @@ test "a list of species doesn't change the report, even if one has no profile" w
   })
 }
 
+// `species` is in the text of JSON, so it may be null.
+fn with_pure_rule_for(market: Str, species: Str) -> Text {
+  market.replace(`dogs", "species": "dog"`, `dogs", "species": ` + species)
+}
+
 const cat_profile = `
   {"species": "cat", "life_stage": "adult",
    "limits": [{"nutrient": "protein", "unit": "g", "per": "kg dry weight", "min": 260}]},
@@ -57,9 +62,8 @@ const cat_profile = `
 
 // The sample's tables and one for cats, with this list of species. The pure rule is for `pure_for`.
 fn market_with_cats(listed: Str?, pure_for: Str) -> Text {
-  market_listing(listed)
+  with_pure_rule_for(market_listing(listed), pure_for)
     .replace(`"profiles": [`, `"profiles": [` + cat_profile)
-    .replace(`dogs", "species": "dog"`, `dogs", "species": ` + pure_for)
 }
 
 // It has enough chicken for the pure rule.
@@ -74,6 +78,14 @@ fn mostly_chicken(species: Str) -> Text {
 const dogs_and_cats = `["dog", "cat"]`
 const pure_chicken = "--named chicken --style pure"
 
+// The report has each of the three ingredients under each of the other three rules.
+fn expect_report_without_pure_rule() {
+  result = run_command("report r m")
+  names = result.stdout.lines().filter(line => line.ends_with(`"`))
+  expect result.exit_code == 0
+  expect names.size == 9 and not names.any(name => name.ends_with(`for dogs"`))
+}
+
 test "a cat food can't be named by a rule for dogs" with scenarios {
   with_tool(() => {
     write_file("m", market_with_cats(each(dogs_and_cats, none), pure_for: `"dog"`))
@@ -84,8 +96,14 @@ test "a cat food can't be named by a rule for dogs" with scenarios {
     expect run_command("label r m {pure_chicken}") == refused
     expect run_command("adjust r m {pure_chicken} --against water") == refused
 
-    names = run_command("report r m").stdout.lines().filter(line => line.ends_with(`"`))
-    expect names.size == 9 and not names.any(name => name.ends_with(`for dogs"`))
+    expect_report_without_pure_rule()
+  })
+}
+
+test "with no list of species, a naming rule may be for one with no profile" with scenarios {
+  with_tool(() => {
+    write_file("m", with_pure_rule_for(market_listing(none), `"ferret"`))
+    expect_report_without_pure_rule()
   })
 }
 

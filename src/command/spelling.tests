@@ -1,5 +1,5 @@
 // A second spelling can't hide an ingredient, a life stage or a figure, and no name is blank.
-import server/scenarios { run_command, write_file }
+import server/scenarios { CommandResult, run_command, write_file }
 import ../main {
   expect_complaint, expect_refusal, large_breeds_as, limestone, market_json, market_listing,
   recipe_json, refusal, swap_water, with_tool,
@@ -91,6 +91,20 @@ test "a second spelling can't hide a cooking loss, though another nutrient's is 
 
     write_file("r", recipe_json.replace(`"DHA": 10}`, `"DHA": 10, "zinc": 95}`))
     expect run_command("label r m --stage adult").exit_code == 0
+  })
+}
+
+test "a limit is blocked if the recipe spells its nutrient another way" with scenarios {
+  stdout = """
+    The label is blocked
+      blocked    complete for adult
+                 - Protein can't be stated in g per kg dry weight: the recipe has no analysis of Protein
+
+    """
+  limit = `, "unit": "g", "per": "kg dry weight", "min": 180`
+  with_tool(() => {
+    write_file("m", market_json.replace(`"protein"` + limit, `"Protein"` + limit))
+    expect run_command("label r m --stage adult") == CommandResult { exit_code: 1, stdout }
   })
 }
 
