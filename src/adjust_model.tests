@@ -1,29 +1,29 @@
 // Compares `adjust` with trying every weight, on generated recipes. Whether a weight passes is left
-// to `check_label`, as the ticket defines it. Whether it meets one requirement is worked out here,
-// in small whole numbers, so that values often land exactly on a bound.
+// to `check_label`, since `adjust` has to agree with it. Whether it meets one requirement is worked
+// out here, in small whole numbers, so that values often land exactly on a bound.
 import ./adjustments { Outcome, Request, Trial, Weights, adjust }
 import ./fixtures { batch_of }
+import ./generated {
+  Meat, Quarters, Shares, Small, Thing, Weight, ingredient_of, measure, named_after, percent,
+  recipe_of,
+}
 import ./labels { Label, Market, NameClaim, check_label }
 import ./life_stages { Limit, Profile }
-import ./naming { Named, NamingRule }
-import ./nutrition { Measure }
 import ./reasons { Reason }
-import ./recipe { Batch, CookingLosses, Ingredient, Number, Percentage, Recipe }
+import ./recipe { Batch, CookingLosses, Ingredient, Number, Recipe }
 import ./requirements { Requirement }
 
-type Small = Int where 0 <= it <= 4
-type Weight = Int where 1 <= it <= 5
-type Meat = beef | lamb
-type Thing = protein | zinc | dry | energy
+type Base = Thing where it is not :calcium    // What a limit may be stated against.
+type BeefOrLamb = Meat where it is not :duck  // With only two, a named one is usually present.
 
 data Part {
   kg: Weight,
-  dry: Small,  // In quarters, so 0 is plain water.
-  meat: Meat?,
-  protein: Small,  // In quarters of its dry matter.
-  zinc: Small,     // In g/kg.
-  energy: Small,   // In 1000 kcal/kg.
-  lacks: Thing?,   // Only zinc and energy can be unknown.
+  dry: Quarters,  // 0 is plain water.
+  meat: BeefOrLamb?,
+  protein: Quarters,  // Of its dry matter.
+  zinc: Small,        // In g/kg.
+  energy: Small,      // In 1000 kcal/kg.
+  lacks: Base?,       // Only zinc and energy can be unknown.
 }
 
 // Returns sixteenths of a kg, a g or 1000 kcal, in each kg.
@@ -35,6 +35,7 @@ fn Part.holds(self, thing: Thing) -> Int? {
     :zinc => 16 * @zinc
     :energy => 16 * @energy
     :dry => 4 * @dry
+    :calcium => panic("no limit here needs it")
   }
 }
 
@@ -44,9 +45,7 @@ fn Part.per_kg(self, thing: Thing, scale: Int) -> Number? {
 
 fn Part.ingredient(self, name: Text, kg: Int) -> Ingredient {
   Ingredient {
-    name,
-    kg: Number(kg),
-    moisture: percent(4 - @dry),
+    ..ingredient_of(name, kg, @dry),
     counts_as: if @dry > 0 and @meat is some(meat) { meat.name } else { none },
     kcal: @per_kg(:energy, 1000),
     nutrients: Map.of_pairs([("protein", @per_kg(:protein, 1)), ("zinc", @per_kg(:zinc, 1))]),
@@ -69,21 +68,14 @@ fn Food.mix(self, weight: Int) -> List<Line> {
 }
 
 fn Food.recipe(self, weight: Int) -> Recipe {
-  Recipe {
-    species: "dog",
-    batch_kg: Number(@parts.sum(part => part.kg)),
-    units: Map.of_pairs([("protein", :g), ("zinc", :g)]),
-    ingredients: @mix(weight).map(line => line.part.ingredient(line.name, line.kg)),
-    cooking_losses: CookingLosses {
-      water: 0,
-      dry_matter: if @is_shrunk { 50 } else { 0 },
-      energy: 0,
-      nutrients: Map.of_pairs([("protein", 0), ("zinc", 0)]),
-    },
-  }
+  ingredients = @mix(weight).map(line => line.part.ingredient(line.name, line.kg))
+  recipe_of(ingredients, [("protein", :g), ("zinc", :g)], CookingLosses {
+    water: 0,
+    dry_matter: if @is_shrunk { 50 } else { 0 },
+    energy: 0,
+    nutrients: Map.of_pairs([("protein", 0), ("zinc", 0)]),
+  })
 }
-
-fn percent(quarters: Int) -> Percentage { Percentage(25 * quarters) }
 
 fn Food.holds(self, weight: Int, thing: Thing) -> Int? {
   var total = 0
@@ -109,15 +101,8 @@ fn Food.mended(self) -> Food {
   food
 }
 
-table measure(thing: Thing) -> Measure {
-  :protein => :nutrient("protein", :g)
-  :zinc    => :nutrient("zinc", :g)
-  :dry     => :dry_weight
-  :energy  => :energy
-}
-
 // A limit on zinc, in halves of a gram. Its maximum is `room` above its minimum.
-data ZincLimit { per: Thing, min: Small?, room: Small }
+data ZincLimit { per: Base, min: Small?, room: Small }
 
 fn ZincLimit.limit(self) -> Limit {
   Limit {
@@ -129,24 +114,19 @@ fn ZincLimit.limit(self) -> Limit {
   }
 }
 
-// Its shares are in quarters.
-data Dinner { meats: Meats, together: Small, with_water: Small, each: Small, is_ordered: Bool }
-type Meats = List<Meat> where it.size is 1 or (it.size is 2 and it[0] != it[1])
+data Dinner { meats: Meats, shares: Shares }
+type Meats = List<BeefOrLamb> where it.size is 1 or (it.size is 2 and it[0] != it[1])
 type Limits = List<ZincLimit> where it.size <= 2
-
-fn Dinner.named(self) -> Named {
-  Named.of(@meats.map(meat => Text(meat.name))) else panic("they differ")
-}
 
 fn requirements(dinner: Dinner?, limits: [ZincLimit]) -> List<Requirement> {
   var all: List<Requirement> = [:accepted]
-  if dinner is some(rule) {
-    named = rule.named()
+  if dinner is some(wanted) {
+    (named, rule) = (named_after(wanted.meats), wanted.shares)
     for name in named { all.push(:present(name)) }
     if named is [first, next] {
       all.push(:share(named, :without_water, percent(rule.together)))
       for name in named { all.push(:share([name], :without_water, percent(rule.each))) }
-      if rule.is_ordered { all.push(:order(first, next)) }
+      if rule.heaviest_first { all.push(:order(first, next)) }
     } else {
       all.push(:share(named, :without_water, percent(max(rule.together, rule.each))))
     }
@@ -217,18 +197,7 @@ fn market_for(dinner: Dinner?, limits: [ZincLimit]) -> Market {
     ]
   }
 
-  if dinner is some(rule) {
-    market.naming_rules = [
-      NamingRule {
-        style: "dinner",
-        wording: "* dinner",
-        min_share: percent(rule.together),
-        min_share_with_water: percent(rule.with_water),
-        min_share_each: percent(rule.each),
-        heaviest_first: rule.is_ordered,
-      },
-    ]
-  }
+  if dinner is some(wanted) { market.naming_rules = [wanted.shares.dinner_rule()] }
 
   market
 }
@@ -250,7 +219,7 @@ test "adjust's range, or its reasons, match trying every weight" (
   food = drawn.mended()
   market = market_for(dinner, limits)
   label = Label {
-    name: dinner.map(rule => NameClaim { style: "dinner", named: rule.named() }),
+    name: dinner.map(wanted => NameClaim { style: "dinner", named: named_after(wanted.meats) }),
     complete_for: if limits.is_empty() { none } else { :all_stages },
   }
 

@@ -1,20 +1,21 @@
 // Compares the library with a plain model of the rules, on generated recipes. The model works in
 // small whole numbers, so that values often land exactly on a bound, and calls none of the code.
 import ./fixtures { batch_of }
+import ./generated {
+  Meat, Quarters, Shares, Small, Thing, Weight, ingredient_of, measure, named_after, percent,
+  recipe_of,
+}
 import ./labels { Label, Market, NameClaim, assess, check_label }
 import ./life_stages { Limit, Profile }
-import ./naming { Named, NamingRule }
-import ./nutrition { Measure }
-import ./recipe { Amount, Batch, CookingLosses, Ingredient, Name, Number, Percentage, Recipe }
+import ./naming { NamingRule }
+import ./recipe { Amount, Batch, CookingLosses, Ingredient, Name, Number, Recipe }
 import ./report { assessment_text, label_text }
 
-type Small = Int where 0 <= it <= 4
-type Weight = Int where 1 <= it <= 4
-type Quarters = Int where 0 <= it <= 4
 type SomeQuarters = Int where 1 <= it <= 4
-type Meat = beef | lamb | duck
+type Base = Thing where it is not :protein  // What a limit may be stated against.
 
-data Part {
+// An ingredient that isn't plain water.
+data Solid {
   kg: Weight,
   dry: SomeQuarters,
   meat: Meat?,
@@ -30,13 +31,11 @@ data Kept { dry: Quarters, protein: Quarters, calcium: Quarters, zinc: Quarters,
 
 // `zinc_left_out` is of the last part, and isn't unknown if that part is short.
 type Unknown = zinc_value | zinc_left_out | zinc_loss | energy_value
-data Food { first: Part, rest: List<Part>, water_kg: Small, kept: Kept, unknown: Unknown? }
+data Food { first: Solid, rest: List<Solid>, water_kg: Small, kept: Kept, unknown: Unknown? }
 
-fn Food.parts(self) -> List<Part> { [@first] + @rest }
+fn Food.parts(self) -> List<Solid> { [@first] + @rest }
 
-fn percent(quarters: Int) -> Percentage { Percentage(25 * quarters) }
-
-fn Part.ingredient(self) -> Ingredient {
+fn Solid.ingredient(self) -> Ingredient {
   var nutrients: Map<Name, Amount?> = Map.of_pairs([
     ("protein", Number(62_500 * @dry * @protein)),
     ("calcium", Number(@calcium)),
@@ -45,9 +44,7 @@ fn Part.ingredient(self) -> Ingredient {
 
   if @is_short { nutrients.retain((_, amount) => amount != 0) }
   Ingredient {
-    name: "part",
-    kg: Number(@kg),
-    moisture: percent(4 - @dry),
+    ..ingredient_of("part", @kg, @dry),
     counts_as: if @meat is some(meat) { meat.name } else { none },
     kcal: Number(1000 * @energy),
     nutrients,
@@ -77,19 +74,11 @@ fn Food.recipe(self) -> Recipe {
   }
 
   if @water_kg > 0 {
-    ingredients.insert(1, Ingredient { name: "water", kg: Number(@water_kg), moisture: 100 })
+    ingredients.insert(1, ingredient_of("water", @water_kg, dry: 0))
   }
 
-  Recipe {
-    species: "dog",
-    batch_kg: Number(@parts().sum(part => part.kg) + @water_kg),
-    units: Map.of_pairs([("protein", :mg), ("calcium", :g), ("zinc", :mg)]),
-    ingredients,
-    cooking_losses: losses,
-  }
+  recipe_of(ingredients, [("protein", :mg), ("calcium", :g), ("zinc", :mg)], losses)
 }
-
-type Thing = calcium | zinc | dry | energy
 
 // Returns sixteenths of a g, a kg or 1000 kcal.
 fn Food.holds(self, thing: Thing) -> Int? {
@@ -103,6 +92,7 @@ fn Food.holds(self, thing: Thing) -> Int? {
     (:zinc, _) => @parts().sum(part => part.kg * part.zinc * @kept.zinc * 4)
     (:energy, _) => @parts().sum(part => part.kg * part.energy * @kept.energy * 4)
     (:dry, _) => @parts().sum(part => part.kg * part.dry * @kept.dry)
+    (:protein, _) => panic("no limit here needs it")
   }
 }
 
@@ -144,15 +134,8 @@ fn Food.mended(self) -> Food {
   food
 }
 
-table measure(thing: Thing) -> Measure {
-  :calcium => :nutrient("calcium", :g)
-  :zinc    => :nutrient("zinc", :g)
-  :dry     => :dry_weight
-  :energy  => :energy
-}
-
 // A minimum or a maximum, in halves of a gram.
-data Bound { is_zinc: Bool, per: Thing, is_min: Bool, halves: Small }
+data Bound { is_zinc: Bool, per: Base, is_min: Bool, halves: Small }
 
 fn Bound.limit(self) -> Limit {
   amount = Number.units(500_000 * @halves)
@@ -196,8 +179,6 @@ test "life stages and their blockers match the model" (
   }
 }
 
-data Shares { together: Quarters, with_water: Quarters, each: Quarters, heaviest_first: Bool }
-
 fn Food.may_be_named(self, meats: [Meat], shares: Shares) -> Bool {
   weights = meats.map(meat => @parts().filter(part => part.meat == meat).sum(part => part.kg))
   whole = @parts().sum(part => part.kg)
@@ -207,24 +188,12 @@ fn Food.may_be_named(self, meats: [Meat], shares: Shares) -> Bool {
     and (not shares.heaviest_first or weights.reversed().is_sorted())
 }
 
-fn Shares.rule(self) -> NamingRule {
-  NamingRule {
-    style: "dinner",
-    wording: "* dinner",
-    min_share: percent(@together),
-    min_share_with_water: percent(@with_water),
-    min_share_each: percent(@each),
-    heaviest_first: @heaviest_first,
-  }
-}
-
 test "names match the model" (drawn: Food, shares: Shares) {
   food = drawn.mended()
-  market = Market { profiles: [], naming_rules: [shares.rule()] }
+  market = Market { profiles: [], naming_rules: [shares.dinner_rule()] }
   choices: List<List<Meat>> = [[:beef], [:beef, :lamb], [:lamb, :beef], [:duck, :beef, :lamb]]
   for meats in choices {
-    named = Named.of(meats.map(meat => Text(meat.name))) else panic("they differ")
-    label = Label { name: NameClaim { style: "dinner", named } }
+    label = Label { name: NameClaim { style: "dinner", named: named_after(meats) } }
     expect check_label(batch_of(food.recipe()), market, label).is_permitted()
       == food.may_be_named(meats, shares)
   }
@@ -262,8 +231,8 @@ test "the printed verdicts match the model" (
       Profile { species: "dog", life_stage: "puppy", limits: [puppy.limit()] },
     ],
     naming_rules: [
-      NamingRule { ..shares.rule(), style: "feast", wording: "* feast", species: "cat" },
-      NamingRule { ..shares.rule(), species: if is_just_for_dogs { "dog" } else { none } },
+      NamingRule { ..shares.dinner_rule(), style: "feast", wording: "* feast", species: "cat" },
+      NamingRule { ..shares.dinner_rule(), species: if is_just_for_dogs { "dog" } else { none } },
     ],
   }
 

@@ -1,6 +1,7 @@
 // Compares generated recipes that use `rest_is_zero` with the same ones written out in full. Every
 // answer is compared whole, with its figures and reasons.
 import ./adjustments { Request, adjust }
+import ./generated { Quarters, Small, Weight, ingredient_of, recipe_of }
 import ./labels { Label, Market, NameClaim, assess, check_label }
 import ./life_stages { Limit, Profile }
 import ./naming { NamingRule }
@@ -8,22 +9,21 @@ import ./nutrition { Measure }
 import ./recipe { Amount, Batch, CookingLosses, Ingredient, Name, Number, Percentage, Recipe }
 import ./report { assessment_text }
 
-type Small = Int where 0 <= it <= 4
-type Weight = Int where 1 <= it <= 4
 type Figure = left_out | null | listed(Small)
 
-data Part {
+// An ingredient, whose every figure may be missing.
+data Line {
   kg: Weight,
-  dry: Small,  // In quarters, so 0 is plain water.
+  dry: Quarters,  // 0 is plain water.
   has_kcal: Bool,
   calcium: Figure,
   zinc: Figure,
   rest_is_zero: Bool,
 }
 
-type Parts = List<Part> where 2 <= it.size <= 3
+type Lines = List<Line> where 2 <= it.size <= 3
 
-fn Part.ingredient(self, name: Text, is_written_out: Bool) -> Ingredient {
+fn Line.ingredient(self, name: Text, is_written_out: Bool) -> Ingredient {
   var nutrients = Map<Name, Amount?>()
   for (nutrient, figure) in [("calcium", @calcium), ("zinc", @zinc)] {
     match figure {
@@ -34,9 +34,7 @@ fn Part.ingredient(self, name: Text, is_written_out: Bool) -> Ingredient {
   }
 
   Ingredient {
-    name,
-    kg: Number(@kg),
-    moisture: Percentage(100 - 25 * @dry),
+    ..ingredient_of(name, @kg, @dry),
     counts_as: if @dry > 0 { name } else { none },
     kcal: if @has_kcal { Number(1000 * @dry) } else { none },
     nutrients,
@@ -45,22 +43,14 @@ fn Part.ingredient(self, name: Text, is_written_out: Bool) -> Ingredient {
 }
 
 // With a `dry_loss` of 99%, many recipes are refused, at their own weights or at others.
-fn recipe_of(parts: Parts, dry_loss: Int, is_written_out: Bool) -> Recipe {
-  Recipe {
-    species: "dog",
-    batch_kg: Number(parts.sum(part => part.kg)),
-    units: Map.of_pairs([("calcium", :g), ("zinc", :g)]),
-    ingredients: List.filled_by(
-      parts.size,
-      at => parts[at].ingredient("part {at}", is_written_out),
-    ),
-    cooking_losses: CookingLosses {
-      water: 0,
-      dry_matter: Percentage(dry_loss),
-      energy: Percentage(dry_loss),
-      nutrients: Map.of_pairs([("calcium", 0), ("zinc", 25)]),
-    },
-  }
+fn mix(lines: Lines, dry_loss: Int, is_written_out: Bool) -> Recipe {
+  ingredients = List.filled_by(lines.size, at => lines[at].ingredient("part {at}", is_written_out))
+  recipe_of(ingredients, [("calcium", :g), ("zinc", :g)], CookingLosses {
+    water: 0,
+    dry_matter: Percentage(dry_loss),
+    energy: Percentage(dry_loss),
+    nutrients: Map.of_pairs([("calcium", 0), ("zinc", 25)]),
+  })
 }
 
 // Each life stage has one limit. The recipe has no unit for iron.
@@ -80,10 +70,10 @@ fn market_with(min: Small) -> Market {
   }
 }
 
-test "leaving out the zeros changes no answer" (parts: Parts, min: Small, is_shrunk: Bool) {
+test "leaving out the zeros changes no answer" (lines: Lines, min: Small, is_shrunk: Bool) {
   dry_loss = if is_shrunk { 99 } else { 0 }
-  short_recipe = recipe_of(parts, dry_loss, is_written_out: false)
-  written = Batch(recipe_of(parts, dry_loss, is_written_out: true)) catch refusal {
+  short_recipe = mix(lines, dry_loss, is_written_out: false)
+  written = Batch(mix(lines, dry_loss, is_written_out: true)) catch refusal {
     expect Batch(short_recipe) fails refusal
     return
   }
