@@ -1,29 +1,16 @@
 #!/usr/bin/env python3
 """Runs `adjust` on fifty ingredients at the smallest step, and checks both ends of each range, and the
 weights just beyond them, with Python's exact fractions. An argument sets the ingredient count."""
-import json
 import os
-import random
 import re
 import subprocess
 import sys
 from fractions import Fraction
 
+from inputs import NUTRIENTS, number, save
+
 INGREDIENTS = int(sys.argv[1]) if len(sys.argv) > 1 else 50
-NUTRIENTS = [f"nutrient {n}" for n in range(60)]
 STEP = Fraction(1, 10**6)
-rng = random.Random(1)
-
-
-def number(limit, places):
-    return Fraction(rng.randrange(1, limit * 10**places), 10**places)
-
-
-def save(path, value):
-    # Every number has at most 15 digits, so a float prints it exactly.
-    with open(path, "w") as file:
-        json.dump(value, file, default=float)
-
 
 ingredients = [
     {
