@@ -9,8 +9,9 @@ import ./generated {
 }
 import ./labels { Label, Market, NameClaim, check_label }
 import ./life_stages { Limit, Profile }
+import ./numbers { Number }
 import ./reasons { Reason }
-import ./recipe { Batch, CookingLosses, Ingredient, Number, Recipe }
+import ./recipe { Batch, CookingLosses, Ingredient, Recipe }
 import ./requirements { Requirement }
 
 type Base = Thing where it is not :calcium    // What a limit may be stated against.

@@ -6,12 +6,14 @@ import ./labels { Label, Market, covers, has_name, has_stage }
 import ./life_stages { Limit, Profile }
 import ./name_rules { is_at_least, named_weight, whole_weight }
 import ./naming { NamingRule }
+import ./numbers { Number }
 import ./nutrient_rules { content, is_known, is_real_gap }
 import ./nutrition { Measure }
 import ./reasons { Reason }
-import ./recipe { Ingredient, Name, Number, Recipe }
+import ./recipe { Ingredient, Recipe }
 import ./recipe_rules { is_acceptable }
 import ./requirements { Bound, Requirement }
+import ./spelling { Name }
 
 pub spec fn is_pair(recipe: Recipe, varied: Int, against: Int) -> Bool {
   0 <= varied < recipe.ingredients.size

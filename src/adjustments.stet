@@ -3,9 +3,10 @@ import ./adjust_rules {
   Sweep, asks_for, has_right_reasons, has_right_weights, misses_no_weight, passes,
 }
 import ./labels { Label, LabelVerdict, Market, can_be_checked, check_label, lists_style }
+import ./numbers { Amount, Kilograms, Number }
 import ./pair { Pair }
 import ./reasons { Finding, Reason, is_right_finding, reasons_for }
-import ./recipe { Amount, Batch, Ingredient, Kilograms, Number, RecipeError }
+import ./recipe { Batch, Ingredient, RecipeError }
 import ./requirements { Requirement, requirements_decide, requirements_of, where_met }
 import ./span { Milligrams, Span }
 

@@ -9,8 +9,9 @@ import ./naming { Whole, can_be_added_up, weight_of, weight_of_whole }
 import ./nutrient_rules { content, conversion, is_analysed, is_known, stated_loss, stated_per_kg }
 import ./nutrition { Measure, known_total }
 import ./pair { Pair }
-import ./recipe { Ingredient, Name, Recipe, Unit }
+import ./recipe { Ingredient, Recipe, Unit }
 import ./span { Span, is_negative, is_not_negative, where_not_negative }
+import ./spelling { Name }
 
 pub type Quantity =
   | one  // The number 1. All are whole numbers, so one that's positive is at least this.

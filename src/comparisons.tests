@@ -1,5 +1,5 @@
 import ./fixtures { batch_of, stew, with_water }
-import ./recipe { million }
+import ./numbers { million }
 
 const protein: Quantity = :cooked(:nutrient("protein", :g))
 const dry: Quantity = :cooked(:dry_weight)

@@ -1,5 +1,6 @@
 // A small recipe with round numbers, which the tests change to suit each case.
-import ./recipe { Batch, CookingLosses, Ingredient, Kilograms, Recipe }
+import ./numbers { Kilograms }
+import ./recipe { Batch, CookingLosses, Ingredient, Recipe }
 
 // 100 kg, with 50 kg of dry matter, 200,000 kcal, 15 kg of protein, 600 g of calcium and 400 g of
 // phosphorus. Cooking removes nothing.

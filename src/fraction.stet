@@ -1,6 +1,6 @@
 // Exact fractions. They're compared as they are, and only rounded to be printed.
 import big { Integer }
-import ./recipe { Number, million }
+import ./numbers { Number, million }
 
 // It's never negative. It isn't kept in lowest terms, so use `compare` and not `==`.
 pub type Fraction { pub readonly numerator: Integer, pub readonly denominator: Integer }

@@ -2,8 +2,10 @@
 // out an answer. Each test draws its own kind of ingredient, since one kind with all of their
 // unknowns would seldom give a figure to compare.
 import ./naming { Named, NamingRule }
+import ./numbers { Number, Percentage }
 import ./nutrition { Measure }
-import ./recipe { CookingLosses, Ingredient, Name, Number, Percentage, Recipe, Unit }
+import ./recipe { CookingLosses, Ingredient, Recipe, Unit }
+import ./spelling { Name }
 
 pub type Small = Int where 0 <= it <= 4
 pub type Quarters = Int where 0 <= it <= 4

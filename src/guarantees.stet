@@ -8,9 +8,9 @@ import ./name_rules { applies_to, named_weight }
 import ./naming { Named, NamingRule, check_name }
 import ./nutrient_rules { content, is_complete, meets }
 import ./nutrition { Measure, restate }
-import ./recipe { Batch, Name, Recipe }
+import ./recipe { Batch, Recipe }
 import ./recipe_rules { is_acceptable }
-import ./spelling { reading }
+import ./spelling { Name, reading }
 
 // Something that a limit needs is missing from an analysis or from the cooking losses.
 spec fn is_missing(recipe: Recipe, measure: Measure) -> Bool {

@@ -5,8 +5,8 @@ import ./life_stages { Profile, StageVerdict, StageVerdicts, check_stages }
 import ./name_rules { applies_to, earns_name, is_right_on_name }
 import ./naming { NameVerdict, Named, NamingRule, check_name, nameable }
 import ./nutrient_rules { are_right_on_stages, is_complete }
-import ./recipe { Batch, Name, Recipe }
-import ./spelling { find_two_spellings, reading }
+import ./recipe { Batch, Recipe }
+import ./spelling { Name, find_two_spellings, reading }
 
 // A repeat is refused, since a label could otherwise pass by the looser of the two. So is a
 // second spelling of a species, whose life stages an all-stages claim would skip.

@@ -1,6 +1,5 @@
 import json
 import ./fixtures { batch_of, stew }
-import ./recipe { Recipe }
 
 // The stew has 300 g of protein for each kg of dry weight, and is 60% chicken and 40% rice.
 const market_json = `

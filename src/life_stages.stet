@@ -2,12 +2,13 @@
 // for.
 import json { Json }
 import ./fraction { Fraction }
+import ./numbers { Amount }
 import ./nutrient_rules {
   are_right_on_stages, is_complete, is_real_problem, is_right_on_stage, meets,
 }
 import ./nutrition { Gap, Measure, restate }
-import ./recipe { Amount, Batch, Name, Unit }
-import ./spelling { reading }
+import ./recipe { Batch, Unit }
+import ./spelling { Name, reading }
 
 // Bounds on how much of a nutrient there is for each unit of `per`. If `per` is another nutrient,
 // this is a ratio. A value that equals a bound passes.

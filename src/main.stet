@@ -6,8 +6,10 @@ import system
 import ./adjustments { Request, RequestError, default_step }
 import ./labels { Label, Market, NameClaim }
 import ./naming { Named }
-import ./recipe { Batch, Kilograms, Name, Recipe }
+import ./numbers { Kilograms }
+import ./recipe { Batch, Recipe }
 import ./report
+import ./spelling { Name }
 
 // Decides which names and life stages a pet food's label may claim.
 type Command =

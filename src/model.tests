@@ -8,8 +8,10 @@ import ./generated {
 import ./labels { Label, Market, NameClaim, assess, check_label }
 import ./life_stages { Limit, Profile }
 import ./naming { NamingRule }
-import ./recipe { Amount, Batch, CookingLosses, Ingredient, Name, Number, Recipe }
+import ./numbers { Amount, Number }
+import ./recipe { Batch, CookingLosses, Ingredient, Recipe }
 import ./report { assessment_text, label_text }
+import ./spelling { Name }
 
 type SomeQuarters = Int where 1 <= it <= 4
 type Base = Thing where it is not :protein  // What a limit may be stated against.

@@ -2,7 +2,9 @@
 // these definitions, which deliberately share no helper with it.
 import ./fraction { Fraction }
 import ./naming { NameBlocker, NameVerdict, NamingRule, Whole }
-import ./recipe { Ingredient, Name, Percent }
+import ./numbers { Percent }
+import ./recipe { Ingredient }
+import ./spelling { Name }
 
 pub spec fn applies_to(rule: NamingRule, species: Name) -> Bool {
   rule.species is none or rule.species == species

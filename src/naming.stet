@@ -7,7 +7,9 @@ import ./name_rules {
   is_met_or_listed, is_misordered, is_right_on_name, named_weight, omits_no_blocker, really_blocks,
   weight_with_water, weight_without_water, whole_weight,
 }
-import ./recipe { Batch, Ingredient, Name, Number, Percent }
+import ./numbers { Number, Percent }
+import ./recipe { Batch, Ingredient }
+import ./spelling { Name }
 
 pub type Wording = Text where it.count("*") == 1, "needs one * where the ingredients go"
 

@@ -1,6 +1,7 @@
 import json
 import ./fixtures { batch_of, stew, with_water }
-import ./recipe { Kilograms, Recipe }
+import ./numbers { Kilograms }
+import ./recipe { Recipe }
 
 const dinner = NamingRule {
   style: "dinner",

@@ -3,7 +3,8 @@
 import ./fraction { Fraction }
 import ./life_stages { Limit, NutrientProblem, Profile, StageVerdict }
 import ./nutrition { Gap, Measure }
-import ./recipe { Ingredient, Name, Recipe, Unit }
+import ./recipe { Ingredient, Recipe, Unit }
+import ./spelling { Name }
 
 pub spec fn is_complete(recipe: Recipe, profile: Profile) -> Bool {
   every limit in profile.limits { meets(recipe, limit) }

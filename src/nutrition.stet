@@ -3,10 +3,12 @@
 import big { Integer }
 import json { Json }
 import ./fraction { Fraction }
+import ./numbers { Amount, Number, Percent, million }
 import ./nutrient_rules {
   brings, content, is_analysed, is_known, is_real_gap, stops_restating, unknown_in,
 }
-import ./recipe { Amount, Batch, Ingredient, Name, Number, Percent, Recipe, Unit, million }
+import ./recipe { Batch, Ingredient, Recipe, Unit }
+import ./spelling { Name }
 
 // Something that a batch holds, with the unit that it's counted in.
 pub type Measure =

@@ -2,7 +2,8 @@
 // same. A weight here is always the varied ingredient's.
 import ./adjust_rules { Sweep, is_pair, pair_total, reweighed }
 import ./name_rules { weight_with_water }
-import ./recipe { Batch, Ingredient, Number, Recipe }
+import ./numbers { Number }
+import ./recipe { Batch, Recipe }
 import ./span { Milligrams }
 
 pub type Pair {

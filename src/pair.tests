@@ -1,5 +1,5 @@
 import ./fixtures { batch_of, stew, with_water }
-import ./recipe { million, number_text }
+import ./numbers { million, number_text }
 
 fn weights(recipe: Recipe) -> Text {
   recipe.ingredients.map(each => "{number_text(each.kg)} {each.name}").join(", ")

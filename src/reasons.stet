@@ -2,9 +2,9 @@
 import ./adjust_rules {
   Sweep, accounts_for, has_real_gaps, is_never_met, is_true, rule_out_every_weight, satisfies,
 }
+import ./numbers { Amount, Number }
 import ./nutrition { Gap, gaps_in }
 import ./pair { Pair }
-import ./recipe { Amount, Number }
 import ./requirements { Requirement }
 import ./span { Span }
 

@@ -1,24 +1,13 @@
 // A recipe as its maker supplies it, and the checks that it has to pass before it's assessed.
 import json { Json }
 import ./fraction { Fraction }
+import ./numbers { Amount, Kilograms, Number, Percent, million, number_text }
 import ./nutrition { known_total }
 import ./recipe_rules {
   has_possible_analysis, is_acceptable, is_possible_once_cooked, mentions,
   spells_each_nutrient_one_way, spells_each_thing_one_way,
 }
-import ./spelling { find_two_spellings, is_visible }
-
-// Every number has a fixed count of decimal places, so that all the arithmetic on them is exact.
-pub type Number = Decimal(6)
-pub type Amount = Number where it >= 0
-pub type Kilograms = Number where it > 0
-pub type Percentage = Decimal(4)
-pub type Percent = Percentage where 0 <= it <= 100
-
-// The `units` in 1 of a Number, and also in 100 of a Percent.
-pub const million = 1_000_000
-
-pub type Name = Text where it.chars.any(is_visible), "can't be blank"
+import ./spelling { Name, find_two_spellings }
 
 // An international unit has no fixed mass, since that depends on the nutrient's chemical form.
 pub table Unit | symbol: Str | micrograms: Int? {
@@ -114,8 +103,6 @@ pub RecipeError is Shown {
     }
   }
 }
-
-pub fn number_text(number: Number) -> Text { number.text().without_trailing_zeros() }
 
 // A recipe that has passed its checks. Nothing else can be assessed.
 pub type Batch { pub readonly recipe: Recipe }

@@ -1,8 +1,9 @@
 // Which recipes are accepted, in exact arithmetic. The claims on the code refer to these
 // definitions, which deliberately share no helper with it but `reading`.
+import ./numbers { Amount }
 import ./nutrient_rules { content, is_known }
-import ./recipe { Amount, Ingredient, Name, Recipe, Unit }
-import ./spelling { reading }
+import ./recipe { Ingredient, Recipe, Unit }
+import ./spelling { Name, reading }
 
 pub spec fn is_acceptable(recipe: Recipe) -> Bool {
   recipe.ingredients.sum(each => each.kg.units) == recipe.batch_kg.units

@@ -5,9 +5,10 @@ import ./adjustments { Adjustment, Range, Trial, smallest_step }
 import ./labels { Assessment, LabelVerdict }
 import ./life_stages { Limit, NutrientBlocker, StageVerdict, StageVerdicts }
 import ./naming { NameBlocker, NameVerdict, Whole, in_words }
+import ./numbers { number_text }
 import ./nutrition { Gap, Measure, cooked_yield, restate }
 import ./reasons { Reason }
-import ./recipe { Batch, number_text }
+import ./recipe { Batch }
 import ./requirements { Requirement }
 
 pub fn assessment_text(batch: Batch, assessment: Assessment) -> Text {

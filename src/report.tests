@@ -1,5 +1,5 @@
 import ./fixtures { batch_of, stew }
-import ./life_stages { Limit, Profile, check_stage, check_stages }
+import ./life_stages { Profile, check_stage, check_stages }
 import ./recipe { Recipe }
 
 fn reason(recipe: Recipe, limit: Limit) -> Text {

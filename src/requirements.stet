@@ -10,14 +10,16 @@ import ./labels { Label, Market, StageClaim, covers, lists_style, rule_for }
 import ./life_stages { Limit, Profile }
 import ./name_rules { earns_name }
 import ./naming { Named, NamingRule, Whole }
+import ./numbers { Amount, Percent, million }
 import ./nutrient_rules { is_complete, meets }
 import ./pair { Pair, the_weights_still_add_up }
-import ./recipe { Amount, Name, Percent, Recipe, max_kcal, million, min_kcal }
+import ./recipe { Recipe, max_kcal, min_kcal }
 import ./recipe_rules {
   fits_in_cooked_dry_matter, has_energy_in_range, has_possible_analysis, is_acceptable,
   is_possible_once_cooked, spells_each_thing_one_way,
 }
 import ./span { Span }
+import ./spelling { Name }
 
 pub type Requirement =
   | accepted

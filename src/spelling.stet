@@ -1,6 +1,8 @@
 // Names are matched exactly, so two that a person would take for one mustn't both be in use.
 import unicode
 
+pub type Name = Text where it.chars.any(is_visible), "can't be blank"
+
 pub fn is_visible(c: Char) -> Bool {
   not c.is_space() and not unicode.is_default_ignorable(c) and unicode.category(c) is not :control
 }

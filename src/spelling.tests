@@ -1,5 +1,3 @@
-import ./recipe { Name }
-
 test "case, spacing, invisible characters and encoding don't change a reading" {
   spelled = each(
     "Pâté Mix",

@@ -3,10 +3,12 @@
 import ./life_stages { Limit, Profile, check_limit, check_stage, check_stages }
 import ./name_rules { applies_to, named_weight, weight_without_water }
 import ./naming { Named, NamingRule, check_name, share_percent }
+import ./numbers { Amount }
 import ./nutrient_rules { brings, content, is_analysed, is_complete, is_known, meets }
 import ./nutrition { Measure }
-import ./recipe { Amount, Batch, Ingredient, Name, Recipe, Unit }
+import ./recipe { Batch, Ingredient, Recipe, Unit }
 import ./recipe_rules { fits_in_cooked_dry_matter, is_acceptable }
+import ./spelling { Name }
 
 spec fn solids(ingredients: [Ingredient]) -> [Ingredient] {
   ingredients.filter(each => each.moisture < 100)

@@ -8,10 +8,11 @@ import ./nutrient_rules {
   brings, content, is_analysed, is_complete, is_known, meets, stated_per_kg, unknown_in,
 }
 import ./nutrition { Measure, gaps_in, restate }
-import ./recipe { Batch, Ingredient, Name, Recipe, Unit }
+import ./recipe { Batch, Ingredient, Recipe, Unit }
 import ./recipe_rules {
   fits_in_cooked_dry_matter, has_possible_analysis, is_acceptable, spells_each_thing_one_way,
 }
+import ./spelling { Name }
 
 // `full` has no `rest_is_zero`. If `short` does, `full` has a 0 for each of the recipe's nutrients
 // that `short` leaves out. Its figures may be in any order, and nothing else differs.

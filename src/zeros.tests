@@ -5,9 +5,11 @@ import ./generated { Quarters, Small, Weight, ingredient_of, recipe_of }
 import ./labels { Label, Market, NameClaim, assess, check_label }
 import ./life_stages { Limit, Profile }
 import ./naming { NamingRule }
+import ./numbers { Amount, Number, Percentage }
 import ./nutrition { Measure }
-import ./recipe { Amount, Batch, CookingLosses, Ingredient, Name, Number, Percentage, Recipe }
+import ./recipe { Batch, CookingLosses, Ingredient, Recipe }
 import ./report { assessment_text }
+import ./spelling { Name }
 
 type Figure = left_out | null | listed(Small)
 
