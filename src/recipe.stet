@@ -5,7 +5,7 @@ import ./numbers { Amount, Kilograms, Number, Percent, million, number_text }
 import ./nutrition { known_total }
 import ./recipe_rules {
   has_possible_analysis, is_acceptable, is_possible_once_cooked, mentions,
-  spells_each_nutrient_one_way, spells_each_thing_one_way,
+  spells_each_nutrient_one_way, spells_each_counts_as_one_way,
 }
 import ./spelling { Name, find_two_spellings }
 
@@ -66,7 +66,7 @@ pub type RecipeError =
   | more_than_dry_matter(ingredient: Text, nutrient: Text)
   | water_is_not_plain(ingredient: Text)
   | too_wet_to_name(ingredient: Text)
-  | spelled_two_ways(Text, Text)
+  | counts_as_spelled_two_ways(Text, Text)
   | nutrient_spelled_two_ways(Text, Text)
   | no_dry_matter
   | more_than_cooked_dry_matter(nutrient: Text)
@@ -86,7 +86,7 @@ pub RecipeError is Shown {
         "{ingredient} is 100% moisture, so it can't have energy or nutrients, or count as anything"
       :too_wet_to_name(ingredient) =>
         "{ingredient} is more than {max_named_moisture}% moisture, so it can't have a counts_as"
-      :spelled_two_ways(one, other) =>
+      :counts_as_spelled_two_ways(one, other) =>
         "ingredients count as \"{one}\" and as \"{other}\", so spell them one way"
       :nutrient_spelled_two_ways(one, other) =>
         "a nutrient is written as \"{one}\" and as \"{other}\", so spell it one way"
@@ -121,7 +121,7 @@ pub fn Batch.new(take recipe: Recipe) -> Batch {
   // This is before the analyses' checks, so that nobody is told to give a second spelling a unit.
   check_nutrient_spelling(recipe)
   for ingredient in recipe.ingredients { check_analysis(ingredient, recipe.units) }
-  check_spelling(recipe.ingredients)
+  check_counts_as_spelling(recipe.ingredients)
   check_cooked_food(recipe)
   Batch { recipe }
 }
@@ -157,11 +157,11 @@ fn check_analysis(ingredient: Ingredient, units: Map<Name, Unit>) {
 
 // A second spelling would split an ingredient's weight in two, and let a lighter one be named
 // first.
-fn check_spelling(ingredients: [Ingredient]) {
-  claim succeeds == spells_each_thing_one_way(ingredients)
+fn check_counts_as_spelling(ingredients: [Ingredient]) {
+  claim succeeds == spells_each_counts_as_one_way(ingredients)
 
   if find_two_spellings(ingredients.filter_map(each => each.counts_as)) is some((one, other)) {
-    fail RecipeError.spelled_two_ways(one, other)
+    fail RecipeError.counts_as_spelled_two_ways(one, other)
   }
 }
 

@@ -8,7 +8,7 @@ import ./spelling { Name, reading }
 pub spec fn is_acceptable(recipe: Recipe) -> Bool {
   recipe.ingredients.sum(each => each.kg.units) == recipe.batch_kg.units
     and every each in recipe.ingredients { has_possible_analysis(each, recipe.units) }
-    and spells_each_thing_one_way(recipe.ingredients)
+    and spells_each_counts_as_one_way(recipe.ingredients)
     and spells_each_nutrient_one_way(recipe)
     and is_possible_once_cooked(recipe)
 }
@@ -30,7 +30,7 @@ pub spec fn fits_in_cooked_dry_matter(recipe: Recipe, nutrient: Name) -> Bool {
     or content(recipe, :nutrient(nutrient, :g)) <= 1_000 * content(recipe, :dry_weight)
 }
 
-pub spec fn spells_each_thing_one_way(ingredients: [Ingredient]) -> Bool {
+pub spec fn spells_each_counts_as_one_way(ingredients: [Ingredient]) -> Bool {
   every one in ingredients {
     every other in ingredients {
       if one.counts_as is some(a) and other.counts_as is some(b) and reading(a) == reading(b) {

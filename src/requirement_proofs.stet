@@ -11,7 +11,7 @@ proof fn only_cooking_can_refuse(pair: Pair, weight: Int) {
     has_possible_analysis(each, pair.batch.recipe.units)
   }
 
-  prove spells_each_thing_one_way(pair.at(weight).ingredients)
+  prove spells_each_counts_as_one_way(pair.at(weight).ingredients)
 }
 
 // A label is permitted exactly if each of its requirements is met.

@@ -16,7 +16,7 @@ import ./pair { Pair, the_weights_still_add_up }
 import ./recipe { Recipe, max_kcal, min_kcal }
 import ./recipe_rules {
   fits_in_cooked_dry_matter, has_energy_in_range, has_possible_analysis, is_acceptable,
-  is_possible_once_cooked, spells_each_thing_one_way,
+  is_possible_once_cooked, spells_each_counts_as_one_way,
 }
 import ./span { Span }
 import ./spelling { Name }

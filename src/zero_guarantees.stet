@@ -10,7 +10,7 @@ import ./nutrient_rules {
 import ./nutrition { Measure, gaps_in, restate }
 import ./recipe { Batch, Ingredient, Recipe, Unit }
 import ./recipe_rules {
-  fits_in_cooked_dry_matter, has_possible_analysis, is_acceptable, spells_each_thing_one_way,
+  fits_in_cooked_dry_matter, has_possible_analysis, is_acceptable, spells_each_counts_as_one_way,
 }
 import ./spelling { Name }
 
@@ -103,7 +103,8 @@ proof fn both_are_acceptable_or_neither(short: Recipe, full: Recipe) {
     a_zero_is_possible(short.ingredients[at], full.ingredients[at], short.units)
   }
 
-  prove spells_each_thing_one_way(short.ingredients) == spells_each_thing_one_way(full.ingredients)
+  prove spells_each_counts_as_one_way(short.ingredients)
+    == spells_each_counts_as_one_way(full.ingredients)
   the_contents_agree(short, full, :dry_weight)
   the_contents_agree(short, full, :energy)
   prove every nutrient, _ in short.units {
