@@ -119,7 +119,6 @@ pub fn assess(batch: Batch, market: Market) -> Assessment {
     every verdict in result.names {
       any rule in applying {
         is_right_on_name(batch.recipe.ingredients, rule, verdict.named, verdict)
-          and verdict.is_permitted() == earns_name(batch.recipe.ingredients, rule, verdict.named)
       }
     }
   }

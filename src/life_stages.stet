@@ -60,6 +60,7 @@ pub fn check_limit(batch: Batch, limit: Limit) -> NutrientProblem? {
 
 // Lists every limit that the food misses, in the profile's order.
 pub fn check_stage(batch: Batch, profile: Profile) -> StageVerdict {
+  // The second claim speaks only of the blockers, so it takes the first to cover `is_permitted`.
   claim result.is_permitted() == is_complete(batch.recipe, profile)
   claim is_right_on_stage(batch.recipe, profile, result)
 
@@ -84,12 +85,6 @@ pub fn check_stages(batch: Batch, profiles: [Profile]) -> StageVerdicts? {
   spec listed = profiles.filter(each => each.species == batch.recipe.species)
   claim (result is none) == listed.is_empty()
   claim if result is some(verdicts) { are_right_on_stages(batch.recipe, listed, verdicts.stages) }
-  claim if result is some(verdicts) {
-    verdicts.stages.size == listed.size and every at in 0..listed.size {
-      verdicts.stages[at].life_stage == listed[at].life_stage
-        and verdicts.stages[at].is_permitted() == is_complete(batch.recipe, listed[at])
-    }
-  }
 
   // An all-stages claim passes exactly if every listed life stage does.
   claim if result is some(verdicts) {

@@ -46,6 +46,7 @@ pub fn check_name(batch: Batch, rule: NamingRule, named: Named) -> NameVerdict {
   // Every verdict on a name is made here, so none comes from another species' rule.
   proved require applies_to(rule, batch.recipe.species)
 
+  // The second claim speaks only of the blockers, so it takes the first to cover `is_permitted`.
   claim result.is_permitted() == earns_name(batch.recipe.ingredients, rule, named)
   claim is_right_on_name(batch.recipe.ingredients, rule, named, result)
 
