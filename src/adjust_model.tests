@@ -7,8 +7,9 @@ import ./generated {
   Meat, Quarters, Shares, Small, Thing, Weight, ingredient_of, measure, named_after, percent,
   recipe_of,
 }
-import ./labels { Label, Market, NameClaim, check_label }
+import ./labels { Label, NameClaim, check_label }
 import ./life_stages { Limit, Profile }
+import ./markets { Market }
 import ./numbers { Number }
 import ./reasons { Reason }
 import ./recipe { Batch, CookingLosses, Ingredient, Recipe }

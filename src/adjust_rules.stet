@@ -2,8 +2,10 @@
 // refer to these definitions, which deliberately share no helper with it. A weight is the varied
 // ingredient's, in milligrams.
 import ./adjustments { Answer, Weights }
-import ./labels { Label, Market, covers, has_name, has_stage }
+import ./label_rules { covers, has_name, has_stage }
+import ./labels { Label }
 import ./life_stages { Limit, Profile }
+import ./markets { Market }
 import ./name_rules { is_at_least, named_weight, whole_weight }
 import ./naming { NamingRule }
 import ./numbers { Number }

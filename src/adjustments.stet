@@ -2,7 +2,9 @@
 import ./adjust_rules {
   Sweep, asks_for, has_right_reasons, has_right_weights, misses_no_weight, passes,
 }
-import ./labels { Label, LabelVerdict, Market, can_be_checked, check_label, lists_style }
+import ./label_rules { can_be_checked, lists_style }
+import ./labels { Label, LabelVerdict, check_label }
+import ./markets { Market }
 import ./numbers { Amount, Kilograms, Number }
 import ./pair { Pair }
 import ./reasons { Finding, Reason, is_right_finding, reasons_for }

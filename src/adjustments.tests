@@ -1,6 +1,7 @@
 import ./fixtures { batch_of, stew, with_water }
-import ./labels { NameClaim, NotListed }
+import ./labels { NameClaim }
 import ./life_stages { Limit, Profile }
+import ./markets { NotListed }
 import ./naming { NamingRule }
 import ./nutrition { Cause }
 import ./recipe { Recipe }

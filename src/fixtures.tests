@@ -1,4 +1,6 @@
-// A small recipe with round numbers, which the tests change to suit each case.
+// A small recipe and a market with round numbers, which the tests change to suit each case.
+import json
+import ./markets { Market }
 import ./numbers { Kilograms }
 import ./recipe { Batch, CookingLosses, Ingredient, Recipe }
 
@@ -45,3 +47,23 @@ pub fn with_water(take recipe: Recipe, kg: Kilograms) -> Recipe {
 pub fn batch_of(recipe: Recipe) -> Batch {
   Batch(recipe) catch _ { panic("the recipe is valid") }
 }
+
+// The stew has 300 g of protein for each kg of dry weight, and is 60% chicken and 40% rice.
+pub const stew_market_json = `
+  {
+    "profiles": [
+      {"species": "dog", "life_stage": "adult",
+       "limits": [{"nutrient": "protein", "unit": "g", "per": "kg dry weight", "min": 180}]},
+      {"species": "dog", "life_stage": "puppy",
+       "limits": [{"nutrient": "protein", "unit": "g", "per": "kg dry weight", "min": 310}]},
+      {"species": "cat", "life_stage": "adult",
+       "limits": [{"nutrient": "protein", "unit": "g", "per": "kg dry weight", "min": 260}]}
+    ],
+    "naming_rules": [
+      {"style": "pure", "wording": "*", "min_share": 95},
+      {"style": "dinner", "wording": "* dinner", "min_share": 50}
+    ]
+  }
+  `
+
+pub fn stew_market() -> Market { json.decode_strict<Market>(stew_market_json) }

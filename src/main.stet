@@ -4,7 +4,8 @@ import io
 import json { Json }
 import system
 import ./adjustments { Request, RequestError, default_step }
-import ./labels { Label, Market, NameClaim }
+import ./labels { Label, NameClaim }
+import ./markets { Market }
 import ./naming { Named }
 import ./numbers { Kilograms }
 import ./recipe { Batch, Recipe }

@@ -5,8 +5,9 @@ import ./generated {
   Meat, Quarters, Shares, Small, Thing, Weight, ingredient_of, measure, named_after, percent,
   recipe_of,
 }
-import ./labels { Label, Market, NameClaim, assess, check_label }
+import ./labels { Label, NameClaim, assess, check_label }
 import ./life_stages { Limit, Profile }
+import ./markets { Market }
 import ./naming { NamingRule }
 import ./numbers { Amount, Number }
 import ./recipe { Batch, CookingLosses, Ingredient, Recipe }

@@ -6,8 +6,10 @@ import ./adjust_rules { asks_for, name_asks_for, passes, satisfies, stage_asks_f
 import ./comparisons {
   Quantity, amount_of, is_stated, times, where_at_least, where_not_known_below,
 }
-import ./labels { Label, Market, StageClaim, covers, lists_style, rule_for }
+import ./label_rules { covers, lists_style }
+import ./labels { Label, StageClaim }
 import ./life_stages { Limit, Profile }
+import ./markets { Market, rule_for }
 import ./name_rules { earns_name }
 import ./naming { Named, NamingRule, Whole }
 import ./numbers { Amount, Percent, million }

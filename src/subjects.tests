@@ -3,7 +3,8 @@
 // wordings can still give the same words with different ingredients.
 import json
 import ./fixtures { batch_of, stew }
-import ./labels { Market, assess }
+import ./labels { assess }
+import ./markets { Market }
 import ./report { assessment_text }
 import ./spelling { reading }
 

@@ -1,8 +1,10 @@
 // A recipe that leaves out its zeros is judged like one that writes them out.
 import ./adjust_rules { Sweep, is_in_range, passes }
 import ./adjustments { Adjustment, Request, adjust, sweep_of }
-import ./labels { Label, Market, can_be_checked, check_label, has_name, has_stage }
+import ./label_rules { can_be_checked, has_name, has_stage }
+import ./labels { Label, check_label }
 import ./life_stages { Limit, Profile, check_stage }
+import ./markets { Market }
 import ./name_rules { named_weight, weight_with_water, weight_without_water }
 import ./nutrient_rules {
   brings, content, is_analysed, is_complete, is_known, meets, stated_per_kg, unknown_in,

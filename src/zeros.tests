@@ -2,8 +2,9 @@
 // answer is compared whole, with its figures and reasons.
 import ./adjustments { Request, adjust }
 import ./generated { Quarters, Small, Weight, ingredient_of, recipe_of }
-import ./labels { Label, Market, NameClaim, assess, check_label }
+import ./labels { Label, NameClaim, assess, check_label }
 import ./life_stages { Limit, Profile }
+import ./markets { Market }
 import ./naming { NamingRule }
 import ./numbers { Amount, Number, Percentage }
 import ./nutrition { Measure }
