@@ -2,8 +2,9 @@
 // rules. What water can't do is in water_guarantees.stet.
 import ./adjust_rules { Sweep, is_in_range, passes }
 import ./adjustments { Adjustment, Request, adjust, sweep_of }
+import ./assessments { assess }
 import ./label_rules { can_be_checked }
-import ./labels { Label, assess, check_label }
+import ./labels { Label, check_label }
 import ./life_stages { Limit, Profile, check_limit, check_stage }
 import ./markets { Market }
 import ./name_rules { applies_to, named_weight }

@@ -4,6 +4,7 @@ import io
 import json { Json }
 import system
 import ./adjustments { Request, RequestError, default_step }
+import ./assessments
 import ./labels { Label, NameClaim }
 import ./markets { Market }
 import ./naming { Named }
@@ -113,14 +114,14 @@ fn print(text: Str) {
 
 fn run_report(recipe_path: Path, market_path: Path) -> Exit {
   claim if succeeds {
-    any labels.assess(batch, _) returned assessment {
+    any assessments.assess(batch, _) returned assessment {
       io.printed() == report.assessment_text(batch, assessment).bytes
     }
   }
 
   batch = read_batch(recipe_path)
   market = read_json<Market>(market_path)
-  assessment = labels.assess(batch, market) catch e { fail bad_input(market_path, "{e}") }
+  assessment = assessments.assess(batch, market) catch e { fail bad_input(market_path, "{e}") }
   print(report.assessment_text(batch, assessment))
   :ok
 }

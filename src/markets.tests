@@ -1,5 +1,6 @@
+import ./assessments { assess }
 import ./fixtures { batch_of, stew, stew_market, stew_market_json }
-import ./labels { Label, NameClaim, assess, check_label }
+import ./labels { Label, NameClaim, check_label }
 import ./recipe { Recipe }
 
 test "a market can't list a life stage or a style twice, even in another spelling" {

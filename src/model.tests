@@ -1,11 +1,12 @@
 // Compares the library with a plain model of the rules, on generated recipes. The model works in
 // small whole numbers, so that values often land exactly on a bound, and calls none of the code.
+import ./assessments { assess }
 import ./fixtures { batch_of }
 import ./generated {
   Meat, Quarters, Shares, Small, Thing, Weight, ingredient_of, measure, named_after, percent,
   recipe_of,
 }
-import ./labels { Label, NameClaim, assess, check_label }
+import ./labels { Label, NameClaim, check_label }
 import ./life_stages { Limit, Profile }
 import ./markets { Market }
 import ./naming { NamingRule }

@@ -2,7 +2,8 @@
 import printf
 import unicode
 import ./adjustments { Adjustment, Range, Trial, smallest_step }
-import ./labels { Assessment, LabelVerdict }
+import ./assessments { Assessment }
+import ./labels { LabelVerdict }
 import ./life_stages { Limit, NutrientBlocker, StageVerdict, StageVerdicts }
 import ./naming { NameBlocker, NameVerdict, Whole, in_words }
 import ./numbers { number_text }

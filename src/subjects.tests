@@ -2,8 +2,8 @@
 // them. If it did, a claim that one blocks could be printed on the strength of the other. Two
 // wordings can still give the same words with different ingredients.
 import json
+import ./assessments { assess }
 import ./fixtures { batch_of, stew }
-import ./labels { assess }
 import ./markets { Market }
 import ./report { assessment_text }
 import ./spelling { reading }

@@ -1,8 +1,9 @@
 // Compares generated recipes that use `rest_is_zero` with the same ones written out in full. Every
 // answer is compared whole, with its figures and reasons.
 import ./adjustments { Request, adjust }
+import ./assessments { assess }
 import ./generated { Quarters, Small, Weight, ingredient_of, recipe_of }
-import ./labels { Label, NameClaim, assess, check_label }
+import ./labels { Label, NameClaim, check_label }
 import ./life_stages { Limit, Profile }
 import ./markets { Market }
 import ./naming { NamingRule }
