@@ -2,7 +2,7 @@
 // refer to these definitions, which deliberately share no helper with it. A weight is the varied
 // ingredient's, in milligrams.
 import ./adjustments { Answer, Weights }
-import ./label_rules { covers, has_name, has_stage }
+import ./label_rules { covers, has_all_claims, rule_of_style }
 import ./labels { Label }
 import ./life_stages { Limit, Profile }
 import ./markets { Market }
@@ -55,9 +55,7 @@ pub spec fn weighing(ingredients: [Ingredient], at: Int, weight: Int) -> [Ingred
 // The recipe is accepted, and all that the label claims is true of it.
 pub spec fn passes(recipe: Recipe, market: Market, label: Label) -> Bool {
   opaque
-  is_acceptable(recipe)
-    and (if label.name is some(wanted) { has_name(recipe, market, wanted) } else { true })
-    and (if label.complete_for is some(wanted) { has_stage(recipe, market, wanted) } else { true })
+  is_acceptable(recipe) and has_all_claims(recipe, market, label)
 }
 
 pub spec fn satisfies(recipe: Recipe, requirement: Requirement) -> Bool {
@@ -94,7 +92,7 @@ pub spec fn asks_for(
   match requirement {
     :accepted => true
     :present(_) | :share(..) | :order(..) => label.name is some(wanted)
-      and market.naming_rules.first_where(rule => rule.style == wanted.style) is some(rule)
+      and rule_of_style(market, wanted.style) is some(rule)
       and name_asks_for(rule, wanted.named, requirement)
     :bound(..) => label.complete_for is some(wanted) and any profile in market.profiles {
       covers(wanted, recipe, profile) and stage_asks_for(profile, requirement)

@@ -2,7 +2,7 @@
 import ./adjust_rules {
   Sweep, asks_for, has_right_reasons, has_right_weights, misses_no_weight, passes,
 }
-import ./label_rules { can_be_checked, lists_style }
+import ./label_rules { can_be_checked, lists_needed_style }
 import ./labels { Label, LabelVerdict, check_label }
 import ./markets { Market }
 import ./numbers { Amount, Kilograms, Number }
@@ -196,7 +196,7 @@ fn answer_for(pair: Pair, market: Market, label: Label, request: Request) -> Ans
 
 // There's a right finding for each of the label's requirements, and no other.
 spec fn are_all_findings(sweep: Sweep, market: Market, label: Label, findings: [Finding]) -> Bool {
-  (if label.name is some(wanted) { lists_style(market, sweep.recipe, wanted) } else { true })
+  lists_needed_style(market, sweep.recipe, label)
     and (every each in findings {
       asks_for(label, market, sweep.recipe, each.requirement) and is_right_finding(sweep, each)
     })

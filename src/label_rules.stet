@@ -21,12 +21,17 @@ pub spec fn keeps_to_its_species(market: Market, recipe: Recipe) -> Bool {
 
 pub spec fn can_be_checked(recipe: Recipe, market: Market, label: Label) -> Bool {
   keeps_to_its_species(market, recipe)
-    and (if label.name is some(wanted) { lists_style(market, recipe, wanted) } else { true })
+    and lists_needed_style(market, recipe, label)
     and (if label.complete_for is some(wanted) {
       lists_stage(market, recipe, wanted)
     } else {
       true
     })
+}
+
+pub spec fn has_all_claims(recipe: Recipe, market: Market, label: Label) -> Bool {
+  (if label.name is some(wanted) { has_name(recipe, market, wanted) } else { true })
+    and (if label.complete_for is some(wanted) { has_stage(recipe, market, wanted) } else { true })
 }
 
 pub spec fn covers(wanted: StageClaim, recipe: Recipe, profile: Profile) -> Bool {
@@ -56,13 +61,21 @@ pub spec fn answers_stages(
   are_right_on_stages(recipe, claimed, verdicts)
 }
 
+pub spec fn rule_of_style(market: Market, style: Text) -> NamingRule? {
+  market.naming_rules.first_where(rule => rule.style == style)
+}
+
 pub spec fn lists_style(market: Market, recipe: Recipe, wanted: NameClaim) -> Bool {
-  market.naming_rules.first_where(rule => rule.style == wanted.style) is some(rule)
-    and applies_to(rule, recipe.species)
+  rule_of_style(market, wanted.style) is some(rule) and applies_to(rule, recipe.species)
+}
+
+// A label with no name needs no style.
+pub spec fn lists_needed_style(market: Market, recipe: Recipe, label: Label) -> Bool {
+  if label.name is some(wanted) { lists_style(market, recipe, wanted) } else { true }
 }
 
 pub spec fn has_name(recipe: Recipe, market: Market, wanted: NameClaim) -> Bool {
-  market.naming_rules.first_where(rule => rule.style == wanted.style) is some(rule)
+  rule_of_style(market, wanted.style) is some(rule)
     and earns_name(recipe.ingredients, rule, wanted.named)
 }
 
@@ -72,7 +85,7 @@ pub spec fn answers_name(
   wanted: NameClaim,
   verdict: NameVerdict,
 ) -> Bool {
-  market.naming_rules.first_where(rule => rule.style == wanted.style) is some(rule)
+  rule_of_style(market, wanted.style) is some(rule)
     and is_right_on_name(recipe.ingredients, rule, wanted.named, verdict)
 }
 

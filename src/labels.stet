@@ -1,7 +1,7 @@
 // The library's entry point for deciding on one label.
 import ./label_rules {
-  answers_name, answers_stages, can_be_checked, covers, has_name, has_stage, lists_stage,
-  lists_style,
+  answers_name, answers_stages, can_be_checked, covers, has_all_claims, has_name, has_stage,
+  lists_stage, lists_style,
 }
 import ./life_stages { Profile, StageVerdict, StageVerdicts, check_stages }
 import ./markets { Market, NotListed, check_species, rule_for }
@@ -29,13 +29,7 @@ pub fn check_label(batch: Batch, market: Market, label: Label) -> LabelVerdict {
 
   // A label is permitted exactly if all that it claims is true.
   claim if succeeds {
-    result.is_permitted()
-      == ((if label.name is some(wanted) { has_name(batch.recipe, market, wanted) } else { true })
-        and (if label.complete_for is some(wanted) {
-          has_stage(batch.recipe, market, wanted)
-        } else {
-          true
-        }))
+    result.is_permitted() == has_all_claims(batch.recipe, market, label)
   }
 
   // Each of its claims has a verdict, with the right blockers, and there's no other.

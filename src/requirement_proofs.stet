@@ -16,7 +16,7 @@ proof fn only_cooking_can_refuse(pair: Pair, weight: Int) {
 
 // A label is permitted exactly if each of its requirements is met.
 pub proof fn requirements_decide(label: Label, market: Market, recipe: Recipe) {
-  require if label.name is some(wanted) { lists_style(market, recipe, wanted) } else { true }
+  require lists_needed_style(market, recipe, label)
 
   claim passes(recipe, market, label) == every requirement: Requirement {
     if asks_for(label, market, recipe, requirement) { satisfies(recipe, requirement) }
@@ -25,8 +25,7 @@ pub proof fn requirements_decide(label: Label, market: Market, recipe: Recipe) {
   prove asks_for(label, market, recipe, :accepted)
     and satisfies(recipe, :accepted) == is_acceptable(recipe)
 
-  if label.name is some(wanted)
-      and market.naming_rules.first_where(rule => rule.style == wanted.style) is some(rule) {
+  if label.name is some(wanted) and rule_of_style(market, wanted.style) is some(rule) {
     requirements_decide_a_name(rule, wanted.named, recipe)
   }
 

@@ -6,7 +6,7 @@ import ./adjust_rules { asks_for, name_asks_for, passes, satisfies, stage_asks_f
 import ./comparisons {
   Quantity, amount_of, is_stated, times, where_at_least, where_not_known_below,
 }
-import ./label_rules { covers, lists_style }
+import ./label_rules { covers, lists_needed_style, rule_of_style }
 import ./labels { Label, StageClaim }
 import ./life_stages { Limit, Profile }
 import ./markets { Market, rule_for }
@@ -35,8 +35,7 @@ pub type Bound = minimum(Amount) | maximum(Amount)
 
 // A label is permitted exactly if all of these are met.
 pub fn requirements_of(label: Label, market: Market, recipe: Recipe) -> List<Requirement> {
-  claim succeeds
-    == if label.name is some(wanted) { lists_style(market, recipe, wanted) } else { true }
+  claim succeeds == lists_needed_style(market, recipe, label)
   claim if succeeds {
     every requirement: Requirement {
       result.has(requirement) == asks_for(label, market, recipe, requirement)
