@@ -2,14 +2,14 @@
 // refer to these definitions, which deliberately share no helper with it. A weight is the varied
 // ingredient's, in milligrams.
 import ./adjustments { Answer, Weights }
-import ./label_rules { covers, has_all_claims, rule_of_style }
+import ./label_rules { has_all_claims, rule_of_style }
 import ./labels { Label }
 import ./life_stages { Limit, Profile }
 import ./markets { Market }
 import ./name_rules { is_at_least, named_weight, whole_weight }
 import ./naming { NamingRule }
 import ./numbers { Number }
-import ./nutrient_rules { content, is_known, is_real_gap }
+import ./nutrient_rules { content, covers, is_known, is_real_gap }
 import ./nutrition { Measure }
 import ./reasons { Reason }
 import ./recipe { Ingredient, Recipe }

@@ -2,9 +2,8 @@
 import ./label_rules {
   answers_stages, has_stage, keeps_to_its_species, lists_stage, tries_every_rule,
 }
-import ./labels { listed_stages }
-import ./life_stages { StageVerdicts }
-import ./markets { Market, check_species, rules_of_species }
+import ./life_stages { StageVerdicts, check_stages }
+import ./markets { Market, NotListed, check_species, rules_of_species }
 import ./name_rules { applies_to, is_right_on_name }
 import ./naming { NameVerdict, NamingRule, check_name, nameable }
 import ./recipe { Batch }
@@ -50,7 +49,8 @@ pub fn assess(batch: Batch, market: Market) -> Assessment {
   claim if succeeds { result.names.size == nameable(batch).size * applying.size }
 
   check_species(batch, market)
-  life_stages = listed_stages(batch, market)
+  life_stages =
+    check_stages(batch, market.profiles) else fail NotListed.species(batch.recipe.species)
   rules = rules_of_species(market, batch.recipe.species)
   var names = List<NameVerdict>()
   candidates = nameable(batch)

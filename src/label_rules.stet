@@ -1,12 +1,12 @@
 // What it means for a label's claims to be listed by a market, to be true, and to be rightly
 // answered. The claims on the code refer to these definitions, which deliberately share no helper
 // with it.
-import ./labels { Label, NameClaim, StageClaim }
-import ./life_stages { Profile, StageVerdict }
+import ./labels { Label, NameClaim }
+import ./life_stages { StageClaim, StageVerdict }
 import ./markets { Market }
 import ./name_rules { applies_to, earns_name, is_right_on_name }
 import ./naming { NameVerdict, NamingRule }
-import ./nutrient_rules { are_right_on_stages, is_complete }
+import ./nutrient_rules { are_right_on_stages, covers, is_complete }
 import ./recipe { Recipe }
 import ./spelling { Name }
 
@@ -32,13 +32,6 @@ pub spec fn can_be_checked(recipe: Recipe, market: Market, label: Label) -> Bool
 pub spec fn has_all_claims(recipe: Recipe, market: Market, label: Label) -> Bool {
   (if label.name is some(wanted) { has_name(recipe, market, wanted) } else { true })
     and (if label.complete_for is some(wanted) { has_stage(recipe, market, wanted) } else { true })
-}
-
-pub spec fn covers(wanted: StageClaim, recipe: Recipe, profile: Profile) -> Bool {
-  profile.species == recipe.species and match wanted {
-    :stage(life_stage) => profile.life_stage == life_stage
-    :all_stages => true
-  }
 }
 
 pub spec fn lists_stage(market: Market, recipe: Recipe, wanted: StageClaim) -> Bool {

@@ -1,18 +1,16 @@
 // The library's entry point for deciding on one label.
 import ./label_rules {
-  answers_name, answers_stages, can_be_checked, covers, has_all_claims, has_name, has_stage,
-  lists_stage, lists_style,
+  answers_name, answers_stages, can_be_checked, has_all_claims, has_name, has_stage, lists_stage,
+  lists_style,
 }
-import ./life_stages { Profile, StageVerdict, StageVerdicts, check_stages }
+import ./life_stages { StageClaim, StageVerdict, check_claimed_stages }
 import ./markets { Market, NotListed, check_species, rule_for }
 import ./naming { NameVerdict, Named, check_name }
-import ./nutrient_rules { are_right_on_stages }
-import ./recipe { Batch, Recipe }
+import ./recipe { Batch }
 
 // A label may leave out either claim, as a treat's does its life stage.
 pub data Label { name: NameClaim? = none, complete_for: StageClaim? = none }
 pub data NameClaim { style: Text, named: Named }
-pub type StageClaim = stage(Text) | all_stages
 
 // Holds a verdict for the name and for each life stage that the label claims.
 pub data LabelVerdict { name: NameVerdict?, stages: List<StageVerdict> }
@@ -75,39 +73,13 @@ fn claimed_stages(batch: Batch, market: Market, wanted: StageClaim) -> List<Stag
 
   claim if succeeds { answers_stages(batch.recipe, market, wanted, result) }
 
-  listed = listed_stages(batch, market).stages
-  :stage(life_stage) = wanted else return listed
-  claimed = listed.filter(each => each.life_stage == life_stage)
-  if claimed.is_empty() { fail NotListed.life_stage(life_stage) }
-  proof one_stage_is_answered(batch.recipe, market.profiles, listed, life_stage)
-  claimed
-}
+  verdicts = check_claimed_stages(batch, market.profiles, wanted)
+  if not verdicts.is_empty() { return verdicts }
 
-// Picking one life stage out of the verdicts and out of the profiles leaves them paired.
-proof fn one_stage_is_answered(
-  recipe: Recipe,
-  profiles: [Profile],
-  verdicts: [StageVerdict],
-  life_stage: Text,
-) {
-  require are_right_on_stages(
-    recipe,
-    profiles.filter(each => each.species == recipe.species),
-    verdicts,
-  )
-
-  claim are_right_on_stages(
-    recipe,
-    profiles.filter(profile => covers(:stage(life_stage), recipe, profile)),
-    verdicts.filter(each => each.life_stage == life_stage),
-  )
-
-  if profiles.last() is some(last) {
-    earlier = if last.species == recipe.species { verdicts[..verdicts.size - 1] } else { verdicts }
-    one_stage_is_answered(recipe, profiles[..profiles.size - 1], earlier, life_stage)
+  species = batch.recipe.species
+  if wanted is :stage(life_stage) and market.profiles.any(each => each.species == species) {
+    fail NotListed.life_stage(life_stage)
   }
-}
 
-pub fn listed_stages(batch: Batch, market: Market) -> StageVerdicts {
-  check_stages(batch, market.profiles) else fail NotListed.species(batch.recipe.species)
+  fail NotListed.species(species)
 }

@@ -1,5 +1,6 @@
 import ./assessments { assess }
 import ./fixtures { batch_of, stew, stew_market }
+import ./recipe { Recipe }
 
 fn permits(label: Label, recipe: Recipe = stew()) -> Bool {
   check_label(batch_of(recipe), stew_market(), label).is_permitted()
@@ -32,6 +33,7 @@ test "an all-stages label needs every stage of its own species" {
 test "a claim that the market doesn't list is refused, and doesn't pass untested" {
   ferret = Recipe { ..stew(), species: "ferret" }
   expect permits(Label { complete_for: :all_stages }, ferret) fails NotListed.species("ferret")
+  expect permits(Label { complete_for: :stage("adult") }, ferret) fails NotListed.species("ferret")
   expect assess(batch_of(ferret), stew_market()) fails NotListed.species("ferret")
   expect permits(Label { complete_for: :stage("senior") }) fails NotListed.life_stage("senior")
   expect permits(Label { name: name("feast", ["chicken"]) }) fails NotListed.style("feast")

@@ -4,7 +4,7 @@ import json { Json }
 import ./fraction { Fraction }
 import ./numbers { Amount }
 import ./nutrient_rules {
-  are_right_on_stages, is_complete, is_real_problem, is_right_on_stage, meets,
+  are_right_on_stages, covers, is_complete, is_real_problem, is_right_on_stage, meets,
 }
 import ./nutrition { Gap, Measure, restate }
 import ./recipe { Batch, Unit }
@@ -35,6 +35,13 @@ pub type LifeStage = Name
 pub data Profile { species: Name, life_stage: LifeStage, limits: Limits }
 
 pub Profile is Json
+
+pub type StageClaim = stage(Text) | all_stages
+
+// This alone chooses the profiles that a food has to meet, for `report`, `label` and `adjust`.
+pub fn StageClaim.includes(self, profile: Profile, species: Name) -> Bool {
+  profile.species == species and (self is :all_stages or self == :stage(profile.life_stage))
+}
 
 pub data NutrientBlocker { limit: Limit, problem: NutrientProblem }
 
@@ -74,6 +81,23 @@ pub fn check_stage(batch: Batch, profile: Profile) -> StageVerdict {
   StageVerdict { life_stage: profile.life_stage, blockers }
 }
 
+// Gives a verdict on each profile that the claim includes, in order. There may be none.
+pub fn check_claimed_stages(
+  batch: Batch,
+  profiles: [Profile],
+  wanted: StageClaim,
+) -> List<StageVerdict> {
+  spec claimed = profiles.filter(each => covers(wanted, batch.recipe, each))
+  claim are_right_on_stages(batch.recipe, claimed, result)
+
+  var verdicts = List<StageVerdict>()
+  for profile in profiles {
+    if wanted.includes(profile, batch.recipe.species) { verdicts.push(check_stage(batch, profile)) }
+  }
+
+  verdicts
+}
+
 // A verdict for each life stage that's listed for the food's species, in the order of the list.
 pub type StageVerdicts { pub readonly stages: List<StageVerdict> }
   claim not @stages.is_empty()
@@ -91,10 +115,6 @@ pub fn check_stages(batch: Batch, profiles: [Profile]) -> StageVerdicts? {
     verdicts.permits_all_stages() == every profile in listed { is_complete(batch.recipe, profile) }
   }
 
-  var stages = List<StageVerdict>()
-  for profile in profiles {
-    if profile.species == batch.recipe.species { stages.push(check_stage(batch, profile)) }
-  }
-
+  stages = check_claimed_stages(batch, profiles, :all_stages)
   if stages.is_empty() { none } else { StageVerdicts { stages } }
 }

@@ -1,10 +1,17 @@
 // What it means for a food to meet a nutrient profile, in exact arithmetic. The claims on the code
 // refer to these definitions, which deliberately share no helper with it.
 import ./fraction { Fraction }
-import ./life_stages { Limit, NutrientProblem, Profile, StageVerdict }
+import ./life_stages { Limit, NutrientProblem, Profile, StageClaim, StageVerdict }
 import ./nutrition { Gap, Measure }
 import ./recipe { Ingredient, Recipe, Unit }
 import ./spelling { Name }
+
+pub spec fn covers(wanted: StageClaim, recipe: Recipe, profile: Profile) -> Bool {
+  profile.species == recipe.species and match wanted {
+    :stage(life_stage) => profile.life_stage == life_stage
+    :all_stages => true
+  }
+}
 
 pub spec fn is_complete(recipe: Recipe, profile: Profile) -> Bool {
   every limit in profile.limits { meets(recipe, limit) }

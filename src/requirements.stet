@@ -6,14 +6,14 @@ import ./adjust_rules { asks_for, name_asks_for, passes, satisfies, stage_asks_f
 import ./comparisons {
   Quantity, amount_of, is_stated, times, where_at_least, where_not_known_below,
 }
-import ./label_rules { covers, lists_needed_style, rule_of_style }
-import ./labels { Label, StageClaim }
-import ./life_stages { Limit, Profile }
+import ./label_rules { lists_needed_style, rule_of_style }
+import ./labels { Label }
+import ./life_stages { Limit, Profile, StageClaim }
 import ./markets { Market, rule_for }
 import ./name_rules { earns_name }
 import ./naming { Named, NamingRule, Whole }
 import ./numbers { Amount, Percent, million }
-import ./nutrient_rules { is_complete, meets }
+import ./nutrient_rules { covers, is_complete, meets }
 import ./pair { Pair, the_weights_still_add_up }
 import ./recipe { Recipe, max_kcal, min_kcal }
 import ./recipe_rules {
@@ -64,16 +64,10 @@ fn claimed_bounds(wanted: StageClaim, profiles: [Profile], recipe: Recipe) -> Li
 
   var requirements = List<Requirement>()
   for profile in profiles {
-    if is_claimed(profile, wanted, recipe.species) {
-      requirements.append(stage_requirements(profile))
-    }
+    if wanted.includes(profile, recipe.species) { requirements.append(stage_requirements(profile)) }
   }
 
   requirements
-}
-
-fn is_claimed(profile: Profile, wanted: StageClaim, species: Name) -> Bool {
-  profile.species == species and (wanted is :all_stages or wanted == :stage(profile.life_stage))
 }
 
 fn name_requirements(rule: NamingRule, named: Named) -> List<Requirement> {
