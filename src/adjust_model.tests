@@ -124,16 +124,19 @@ fn requirements(dinner: Dinner?, limits: [ZincLimit]) -> List<Requirement> {
   var all: List<Requirement> = [:accepted]
   if dinner is some(wanted) {
     (named, rule) = (named_after(wanted.meats), wanted.shares)
-    for name in named { all.push(:present(name)) }
+    for name in named { all.push(:name(:present(name))) }
     if named is [first, next] {
-      all.push(:share(named, :without_water, percent(rule.together)))
-      for name in named { all.push(:share([name], :without_water, percent(rule.each))) }
-      if rule.heaviest_first { all.push(:order(first, next)) }
+      all.push(:name(:share(named, :without_water, percent(rule.together))))
+      for name in named {
+        all.push(:name(:share([name], :without_water, percent(rule.each))))
+      }
+
+      if rule.heaviest_first { all.push(:name(:order(first, next))) }
     } else {
-      all.push(:share(named, :without_water, percent(max(rule.together, rule.each))))
+      all.push(:name(:share(named, :without_water, percent(max(rule.together, rule.each)))))
     }
 
-    all.push(:share(named, :with_water, percent(rule.with_water)))
+    all.push(:name(:share(named, :with_water, percent(rule.with_water))))
   }
 
   for limit in limits.map(each => each.limit()) {
@@ -153,9 +156,9 @@ fn Food.kg_of(self, weight: Int, names: [Text]) -> Int {
 fn Food.meets(self, weight: Int, requirement: Requirement) -> Bool {
   match requirement {
     :accepted => @is_accepted(weight)
-    :present(name) => @kg_of(weight, [name]) > 0
-    :order(first, next) => @kg_of(weight, [first]) >= @kg_of(weight, [next])
-    :share(named, whole, min) => {
+    :name(:present(name)) => @kg_of(weight, [name]) > 0
+    :name(:order(first, next)) => @kg_of(weight, [first]) >= @kg_of(weight, [next])
+    :name(:share(named, whole, min)) => {
       counted = @mix(weight).filter(line => line.part.dry > 0 or whole is :with_water)
       1_000_000 * @kg_of(weight, named) >= min.units * counted.sum(line => line.kg)
     }
@@ -173,8 +176,8 @@ fn Food.meets(self, weight: Int, requirement: Requirement) -> Bool {
 fn expect_reasons(food: Food, tried: [Int], all: [Requirement], reasons: [Reason]) {
   meeting = all.map(requirement => tried.filter(weight => food.meets(weight, requirement)))
   var unmet = all.filter(requirement => not tried.any(weight => food.meets(weight, requirement)))
-  if unmet.any(each => each is :present(_)) {
-    unmet.retain(each => each is :accepted | :present(_) | :bound(..))
+  if unmet.any(each => each is :name(:present(_))) {
+    unmet.retain(each => each is :accepted | :name(:present(_)) | :bound(..))
   }
 
   if not unmet.is_empty() {

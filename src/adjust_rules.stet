@@ -6,8 +6,7 @@ import ./label_rules { has_all_claims, rule_of_style }
 import ./labels { Label }
 import ./life_stages { Limit, Profile }
 import ./markets { Market }
-import ./name_rules { is_at_least, named_weight, whole_weight }
-import ./naming { NamingRule }
+import ./name_rules { meets_need, name_asks_for }
 import ./numbers { Number }
 import ./nutrient_rules { content, covers, is_known, is_real_gap }
 import ./nutrition { Measure }
@@ -15,7 +14,6 @@ import ./reasons { Reason }
 import ./recipe { Ingredient, Recipe }
 import ./recipe_rules { is_acceptable }
 import ./requirements { Bound, Requirement }
-import ./spelling { Name }
 
 pub spec fn is_pair(recipe: Recipe, varied: Int, against: Int) -> Bool {
   0 <= varied < recipe.ingredients.size
@@ -60,13 +58,9 @@ pub spec fn passes(recipe: Recipe, market: Market, label: Label) -> Bool {
 
 pub spec fn satisfies(recipe: Recipe, requirement: Requirement) -> Bool {
   opaque
-  ingredients = recipe.ingredients
   match requirement {
     :accepted => is_acceptable(recipe)
-    :present(name) => named_weight(ingredients, [name]) > 0
-    :share(named, whole, min) =>
-      is_at_least(named_weight(ingredients, named), whole_weight(ingredients, whole), min)
-    :order(first, next) => named_weight(ingredients, [first]) >= named_weight(ingredients, [next])
+    :name(need) => meets_need(recipe.ingredients, need)
     :bound(_, limit, bound) => meets_bound(recipe, limit, bound)
   }
 }
@@ -91,28 +85,12 @@ pub spec fn asks_for(
   opaque
   match requirement {
     :accepted => true
-    :present(_) | :share(..) | :order(..) => label.name is some(wanted)
+    :name(need) => label.name is some(wanted)
       and rule_of_style(market, wanted.style) is some(rule)
-      and name_asks_for(rule, wanted.named, requirement)
+      and name_asks_for(rule, wanted.named, need)
     :bound(..) => label.complete_for is some(wanted) and any profile in market.profiles {
       covers(wanted, recipe, profile) and stage_asks_for(profile, requirement)
     }
-  }
-}
-
-pub spec fn name_asks_for(rule: NamingRule, named: [Name], requirement: Requirement) -> Bool {
-  match requirement {
-    :present(name) => named.has(name)
-    :share(part, :with_water, min) => part == named and min == rule.min_share_with_water
-    :share(part, :without_water, min) => if named.size == 1 {
-      part == named and min.units == max(rule.min_share.units, rule.min_share_each.units)
-    } else {
-      (part == named and min == rule.min_share)
-        or (part.size == 1 and named.has(part[0]) and min == rule.min_share_each)
-    }
-    :order(first, next) => rule.heaviest_first
-      and any at in 1..named.size { named[at - 1] == first and named[at] == next }
-    :accepted | :bound(..) => false
   }
 }
 
@@ -237,6 +215,7 @@ pub spec fn accounts_for(reasons: [Reason], requirement: Requirement) -> Bool {
   any each in reasons {
     each.demand is :never_met
       and (each.requirement == requirement
-        or (each.requirement is :present(_) and requirement is :share(..) | :order(..)))
+        or (each.requirement is :name(:present(_))
+          and requirement is :name(:share(..) | :order(..))))
   }
 }

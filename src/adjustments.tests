@@ -112,7 +112,7 @@ test "the recipe's being accepted is a requirement that can clash with another" 
   var recipe = stew()
   recipe.cooking_losses.dry_matter = 50
   expect reasons(recipe, chicken_dinner, 90).map(each => (each.requirement, each.demand))
-    == [(:present("chicken"), :at_least(90)), (:accepted, :at_most(0))]
+    == [(:name(:present("chicken")), :at_least(90)), (:accepted, :at_most(0))]
 }
 
 test "an ingredient that's always absent is all that's said of the name, but not of the label" {
@@ -124,7 +124,7 @@ test "an ingredient that's always absent is all that's said of the name, but not
   found = reasons(stew(), label, 101)
   expect found.all(each => each.demand is :never_met)
   expect found.map(each => each.requirement)
-    == [:present("beef"), :present("chicken"), :bound("puppy", calcium, :minimum(12))]
+    == [:name(:present("beef")), :name(:present("chicken")), :bound("puppy", calcium, :minimum(12))]
 }
 
 test "both sides of a limit name each unknown that a tried weight has" {

@@ -1,7 +1,7 @@
 // What it means for a food to earn a name, in exact arithmetic. The claims on the code refer to
 // these definitions, which deliberately share no helper with it.
 import ./fraction { Fraction }
-import ./naming { NameBlocker, NameVerdict, NamingRule, Whole }
+import ./naming { NameBlocker, NameNeed, NameVerdict, NamingRule, Whole }
 import ./numbers { Percent }
 import ./recipe { Ingredient }
 import ./spelling { Name }
@@ -20,6 +20,31 @@ pub spec fn earns_name(ingredients: [Ingredient], rule: NamingRule, named: [Name
       is_at_least(named_weight(ingredients, [name]), solids, rule.min_share_each)
     })
     and (not rule.heaviest_first or is_heaviest_first(ingredients, named))
+}
+
+// The separate things that `earns_name` asks for.
+pub spec fn name_asks_for(rule: NamingRule, named: [Name], need: NameNeed) -> Bool {
+  match need {
+    :present(name) => named.has(name)
+    :share(part, :with_water, min) => part == named and min == rule.min_share_with_water
+    :share(part, :without_water, min) => if named.size == 1 {
+      part == named and min.units == max(rule.min_share.units, rule.min_share_each.units)
+    } else {
+      (part == named and min == rule.min_share)
+        or (part.size == 1 and named.has(part[0]) and min == rule.min_share_each)
+    }
+    :order(first, next) => rule.heaviest_first
+      and any at in 1..named.size { named[at - 1] == first and named[at] == next }
+  }
+}
+
+pub spec fn meets_need(ingredients: [Ingredient], need: NameNeed) -> Bool {
+  match need {
+    :present(name) => named_weight(ingredients, [name]) > 0
+    :share(named, whole, min) =>
+      is_at_least(named_weight(ingredients, named), whole_weight(ingredients, whole), min)
+    :order(first, next) => named_weight(ingredients, [first]) >= named_weight(ingredients, [next])
+  }
 }
 
 // Each of the verdict's blockers is true, and none is left out.

@@ -1,11 +1,13 @@
 // Measures the named ingredients' shares of a batch, and tests them against a naming rule.
+part naming_proofs
+
 import big { Integer }
 import json { Json }
 import ./fraction { Fraction }
 import ./name_rules {
-  applies_to, earns_name, falls_short, is_at_least, is_heaviest_first, is_in_order_or_listed,
-  is_met_or_listed, is_misordered, is_right_on_name, named_weight, omits_no_blocker, really_blocks,
-  weight_with_water, weight_without_water, whole_weight,
+  applies_to, earns_name, falls_short, is_in_order_or_listed, is_met_or_listed, is_right_on_name,
+  meets_need, name_asks_for, named_weight, omits_no_blocker, really_blocks, weight_with_water,
+  whole_weight,
 }
 import ./numbers { Number, Percent }
 import ./recipe { Batch, Ingredient }
@@ -33,6 +35,11 @@ pub type Named = List<Name> where not it.is_empty() and Set.of(it).size == it.si
 
 pub type Whole = without_water | with_water
 
+pub type NameNeed =
+  | present(Name)
+  | share(named: List<Name>, whole: Whole, min: Percent)
+  | order(first: Name, next: Name)  // Ingredients of equal weight may come in either order.
+
 pub type NameBlocker =
   | absent(Name)
   | too_little(named: List<Name>, whole: Whole, found_percent: Fraction, min: Percent)
@@ -42,7 +49,7 @@ pub data NameVerdict { product_name: Text, style: Text, named: Named, blockers: 
 
 pub fn NameVerdict.is_permitted(self) -> Bool { @blockers.is_empty() }
 
-pub fn check_name(batch: Batch, rule: NamingRule, named: Named) -> NameVerdict {
+pub fn check_name(batch: Batch, rule: NamingRule, take named: Named) -> NameVerdict {
   // Every verdict on a name is made here, so none comes from another species' rule.
   proved require applies_to(rule, batch.recipe.species)
 
@@ -65,14 +72,56 @@ pub fn check_name(batch: Batch, rule: NamingRule, named: Named) -> NameVerdict {
   NameVerdict {
     product_name: rule.wording.replace("*", in_words(named)),
     style: rule.style,
-    named,
     blockers: name_blockers(batch.recipe.ingredients, rule, named),
+    named,
   }
 }
 
 // A batch's weights can't overflow, since they sum to its own.
 pub spec fn can_be_added_up(ingredients: [Ingredient]) -> Bool {
   weight_with_water(ingredients) <= Int.max_value()
+}
+
+// Lists all that a name needs under the rule, in the order in which it's reported. `check_name` and
+// `adjust` both work from this list.
+pub fn name_needs(rule: NamingRule, named: Named) -> List<NameNeed> {
+  claim every need: NameNeed { result.has(need) == name_asks_for(rule, named, need) }
+
+  var needs = named.map(name => NameNeed.present(name))
+
+  // For one ingredient these are the same share, so it only has to reach the higher minimum.
+  if named.size == 1 {
+    needs.push(:share(named, :without_water, max(rule.min_share, rule.min_share_each)))
+  } else {
+    needs.push(:share(named, :without_water, rule.min_share))
+    needs.append(each_share(named, rule.min_share_each))
+  }
+
+  needs.push(:share(named, :with_water, rule.min_share_with_water))
+  if rule.heaviest_first { needs.append(each_order(named)) }
+  needs
+}
+
+fn each_share(named: Named, min: Percent) -> List<NameNeed> {
+  claim every need: NameNeed {
+    result.has(need)
+      == (need is :share(part, :without_water, least)
+        and part.size == 1
+        and named.has(part[0])
+        and least == min)
+  }
+
+  named.map(name => NameNeed.share([name], :without_water, min))
+}
+
+fn each_order(named: Named) -> List<NameNeed> {
+  claim every need: NameNeed {
+    result.has(need)
+      == (need is :order(first, next)
+        and any at in 1..named.size { named[at - 1] == first and named[at] == next })
+  }
+
+  List.filled_by(named.size - 1, at => NameNeed.order(named[at], named[at + 1]))
 }
 
 fn name_blockers(ingredients: [Ingredient], rule: NamingRule, named: Named) -> List<NameBlocker> {
@@ -82,107 +131,41 @@ fn name_blockers(ingredients: [Ingredient], rule: NamingRule, named: Named) -> L
   claim every blocker in result { really_blocks(ingredients, rule, named, blocker) }
   claim omits_no_blocker(ingredients, rule, named, result)
 
+  needs = name_needs(rule, named)
+  spec listed = needs
   var blockers = List<NameBlocker>()
-  for at, name in named {
-    invariant blockers.is_empty()
-      == every done in named[..at] { named_weight(ingredients, [done]) > 0 }
+  for at, need in take needs {
+    invariant reports_each_miss(ingredients, listed[..at], blockers)
 
-    if weight_of(ingredients, [name]) == 0 { blockers.push(:absent(name)) }
+    if check_need(ingredients, need) is some(blocker) { blockers.push(blocker) }
   }
 
-  if not blockers.is_empty() { return blockers }
+  proof the_misses_are_the_blockers(ingredients, rule, named, listed, blockers)
 
-  // For one ingredient these are the same share, so it's tested once, against the higher minimum.
-  if named.size == 1 {
-    higher = max(rule.min_share, rule.min_share_each)
-    check_share(edit blockers, ingredients, named, :without_water, higher)
-  } else {
-    check_share(edit blockers, ingredients, named, :without_water, rule.min_share)
-    check_each_share(edit blockers, ingredients, named, rule.min_share_each)
-  }
-
-  check_share(edit blockers, ingredients, named, :with_water, rule.min_share_with_water)
-  if rule.heaviest_first { check_order(edit blockers, ingredients, named) }
+  // While an ingredient is absent, the shares and the order say nothing more.
+  if blockers.any(each => each is :absent(_)) { blockers.retain(each => each is :absent(_)) }
   blockers
 }
 
-fn check_share(
-  edit blockers: List<NameBlocker>,
-  ingredients: [Ingredient],
-  named: [Name],
-  whole: Whole,
-  min: Percent,
-) {
-  proved require can_be_added_up(ingredients)
-  proved require weight_without_water(ingredients) > 0
-
-  claim blockers.is_empty()
-    == ((old blockers).is_empty()
-      and is_at_least(named_weight(ingredients, named), whole_weight(ingredients, whole), min))
-  claim (old blockers).is_prefix_of(blockers)
-  claim is_met_or_listed(ingredients, named, whole, min, blockers)
-  claim every added in blockers[(old blockers).size..] {
-    added is :too_little(part, of, found, needed)
-      and part == named
-      and of == whole
-      and needed == min
-      and falls_short(ingredients, part, of, found, needed)
-  }
-
-  found = share_percent(ingredients, named, whole) else panic("a named ingredient is present")
-  if found.compare(Number.units(min.units * 100)) < 0 {
-    blockers.push(:too_little(named, whole, found, min))
-  }
-}
-
-fn check_each_share(
-  edit blockers: List<NameBlocker>,
-  ingredients: [Ingredient],
-  named: [Name],
-  min: Percent,
-) {
-  proved require can_be_added_up(ingredients)
-  proved require weight_without_water(ingredients) > 0
-
-  claim blockers.is_empty()
-    == ((old blockers).is_empty() and every name in named {
-      is_at_least(named_weight(ingredients, [name]), weight_without_water(ingredients), min)
-    })
-
-  claim (old blockers).is_prefix_of(blockers)
-  claim every name in named {
-    is_met_or_listed(ingredients, [name], :without_water, min, blockers)
-  }
-
-  claim every added in blockers[(old blockers).size..] {
-    added is :too_little(part, :without_water, found, needed)
-      and part.size == 1
-      and named.has(part[0])
-      and needed == min
-      and falls_short(ingredients, part, :without_water, found, needed)
-  }
-
-  for name in named {
-    check_share(edit blockers, ingredients, [name], :without_water, min)
-  }
-}
-
-// Ingredients of equal weight may come in either order.
-fn check_order(edit blockers: List<NameBlocker>, ingredients: [Ingredient], named: [Name]) {
+// Returns none if the food meets the need.
+fn check_need(ingredients: [Ingredient], take need: NameNeed) -> NameBlocker? {
   proved require can_be_added_up(ingredients)
 
-  claim blockers.is_empty() == ((old blockers).is_empty() and is_heaviest_first(ingredients, named))
-  claim (old blockers).is_prefix_of(blockers)
-  claim is_in_order_or_listed(ingredients, named, blockers)
-  claim every added in blockers[(old blockers).size..] {
-    added is :out_of_order(lighter, heavier) and is_misordered(ingredients, named, lighter, heavier)
-  }
+  claim (result is none) == meets_need(ingredients, old need)
+  claim if result is some(blocker) { reports(ingredients, old need, blocker) }
 
-  for at in 1..named.size {
-    if weight_of(ingredients, [named[at - 1]]) < weight_of(ingredients, [named[at]]) {
-      blockers.push(:out_of_order(named[at - 1], named[at]))
+  match take need {
+    :present(name) => if weight_of(ingredients, [name]) == 0 { return :absent(name) }
+    :share(named, whole, min) => if share_percent(ingredients, named, whole) is some(found)
+        and found.compare(Number.units(min.units * 100)) < 0 {
+      return :too_little(named, whole, found, min)
+    }
+    :order(first, next) => if weight_of(ingredients, [first]) < weight_of(ingredients, [next]) {
+      return :out_of_order(first, next)
     }
   }
+
+  none
 }
 
 // Returns the named ingredients' share together, or none if the whole weighs nothing.
@@ -195,8 +178,8 @@ pub fn share_percent(ingredients: [Ingredient], named: [Name], whole: Whole) -> 
       and share.denominator.value() == whole_weight(ingredients, whole)
   }
 
-  part = Integer.from_int(weight_of(ingredients, named))
-  Fraction.of(part.mul_int(100), Integer.from_int(weight_of_whole(ingredients, whole)))
+  part = i128(weight_of(ingredients, named))
+  Fraction.of(Integer.from_i128(100 * part), Integer.from_int(weight_of_whole(ingredients, whole)))
 }
 
 // Returns the milligrams that a share is taken of.

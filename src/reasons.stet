@@ -54,8 +54,9 @@ pub fn reasons_for(pair: Pair, step: Int, findings: [Finding]) -> List<Reason> {
   unmet = findings.filter(each => each.tried.is_empty())
   if not unmet.is_empty() {
     // While a named ingredient is always absent, its share and its order say nothing more.
-    is_absent = unmet.any(each => each.requirement is :present(_))
-    listed = unmet.filter(each => not (is_absent and each.requirement is :share(..) | :order(..)))
+    is_absent = unmet.any(each => each.requirement is :name(:present(_)))
+    listed =
+      unmet.filter(each => not (is_absent and each.requirement is :name(:share(..) | :order(..))))
     return never_met(pair, step, listed)
   }
 

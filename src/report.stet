@@ -242,12 +242,12 @@ fn no_weight_reason(reason: Reason) -> Text {
 fn requirement_text(requirement: Requirement) -> Text {
   match requirement {
     :accepted => "the requirement that the recipe is accepted"
-    :present(name) => "the requirement that an ingredient counts as {name}"
-    :share(named, whole, min) => {
+    :name(:present(name)) => "the requirement that an ingredient counts as {name}"
+    :name(:share(named, whole, min)) => {
       needed = min.text().without_trailing_zeros()
       "the {needed}% minimum share of {in_words(named)} {whole_text(whole)}"
     }
-    :order(first, next) => "the requirement that {first} weighs no less than {next}"
+    :name(:order(first, next)) => "the requirement that {first} weighs no less than {next}"
     :bound(life_stage, limit, bound) => {
       (side, amount) = match bound {
         :minimum(min) => ("minimum", min)

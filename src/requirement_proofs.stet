@@ -26,7 +26,11 @@ pub proof fn requirements_decide(label: Label, market: Market, recipe: Recipe) {
     and satisfies(recipe, :accepted) == is_acceptable(recipe)
 
   if label.name is some(wanted) and rule_of_style(market, wanted.style) is some(rule) {
-    requirements_decide_a_name(rule, wanted.named, recipe)
+    needs_decide_a_name(recipe.ingredients, rule, wanted.named)
+    prove every need: NameNeed {
+      asks_for(label, market, recipe, :name(need)) == name_asks_for(rule, wanted.named, need)
+        and satisfies(recipe, :name(need)) == meets_need(recipe.ingredients, need)
+    }
   }
 
   prove every profile in market.profiles {
@@ -35,41 +39,6 @@ pub proof fn requirements_decide(label: Label, market: Market, recipe: Recipe) {
     }
   } by {
     requirements_decide_a_stage(profile, recipe)
-  }
-}
-
-proof fn requirements_decide_a_name(rule: NamingRule, named: Named, recipe: Recipe) {
-  claim earns_name(recipe.ingredients, rule, named) == every requirement: Requirement {
-    if name_asks_for(rule, named, requirement) { satisfies(recipe, requirement) }
-  }
-
-  spec all_met = every requirement: Requirement {
-    if name_asks_for(rule, named, requirement) { satisfies(recipe, requirement) }
-  }
-
-  if all_met {
-    prove every name in named { satisfies(recipe, :present(name)) }
-    prove satisfies(recipe, :share(named, :with_water, rule.min_share_with_water))
-    prove every at in 1..named.size {
-      if rule.heaviest_first { satisfies(recipe, :order(named[at - 1], named[at])) }
-    }
-
-    if named.size == 1 {
-      prove satisfies(
-        recipe,
-        :share(
-          named,
-          :without_water,
-          if rule.min_share > rule.min_share_each { rule.min_share } else { rule.min_share_each },
-        ),
-      )
-      prove named == [named[0]]
-    } else {
-      prove satisfies(recipe, :share(named, :without_water, rule.min_share))
-      prove every name in named {
-        satisfies(recipe, :share([name], :without_water, rule.min_share_each))
-      }
-    }
   }
 }
 

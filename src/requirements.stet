@@ -2,7 +2,7 @@
 // that meet each one.
 part requirement_proofs
 
-import ./adjust_rules { asks_for, name_asks_for, passes, satisfies, stage_asks_for }
+import ./adjust_rules { asks_for, passes, satisfies, stage_asks_for }
 import ./comparisons {
   Quantity, amount_of, is_stated, times, where_at_least, where_not_known_below,
 }
@@ -10,9 +10,9 @@ import ./label_rules { lists_needed_style, rule_of_style }
 import ./labels { Label }
 import ./life_stages { Limit, Profile, StageClaim }
 import ./markets { Market, rule_for }
-import ./name_rules { earns_name }
-import ./naming { Named, NamingRule, Whole }
-import ./numbers { Amount, Percent, million }
+import ./name_rules { meets_need, name_asks_for }
+import ./naming { NameNeed, name_needs, needs_decide_a_name }
+import ./numbers { Amount, million }
 import ./nutrient_rules { covers, is_complete, meets }
 import ./pair { Pair, the_weights_still_add_up }
 import ./recipe { Recipe, max_kcal, min_kcal }
@@ -25,9 +25,7 @@ import ./spelling { Name }
 
 pub type Requirement =
   | accepted
-  | present(Name)
-  | share(named: List<Name>, whole: Whole, min: Percent)
-  | order(first: Name, next: Name)
+  | name(NameNeed)
   | bound(life_stage: Name, limit: Limit, bound: Bound)
 
 // One side of a limit.
@@ -45,7 +43,7 @@ pub fn requirements_of(label: Label, market: Market, recipe: Recipe) -> List<Req
   var requirements: List<Requirement> = [:accepted]
   if label.name is some(wanted) {
     rule = rule_for(market, recipe.species, wanted.style)
-    requirements.append(name_requirements(rule, wanted.named))
+    requirements.append(name_needs(rule, wanted.named).map(need => Requirement.name(need)))
   }
 
   if label.complete_for is some(wanted) {
@@ -68,48 +66,6 @@ fn claimed_bounds(wanted: StageClaim, profiles: [Profile], recipe: Recipe) -> Li
   }
 
   requirements
-}
-
-fn name_requirements(rule: NamingRule, named: Named) -> List<Requirement> {
-  claim every requirement: Requirement {
-    result.has(requirement) == name_asks_for(rule, named, requirement)
-  }
-
-  var requirements = named.map(name => Requirement.present(name))
-
-  // For one ingredient these are the same share, so it only has to reach the higher minimum.
-  if named.size == 1 {
-    requirements.push(:share(named, :without_water, max(rule.min_share, rule.min_share_each)))
-  } else {
-    requirements.push(:share(named, :without_water, rule.min_share))
-    requirements.append(each_share(named, rule.min_share_each))
-  }
-
-  requirements.push(:share(named, :with_water, rule.min_share_with_water))
-  if rule.heaviest_first { requirements.append(order_requirements(named)) }
-  requirements
-}
-
-fn each_share(named: Named, min: Percent) -> List<Requirement> {
-  claim every requirement: Requirement {
-    result.has(requirement)
-      == (requirement is :share(part, :without_water, needed)
-        and part.size == 1
-        and named.has(part[0])
-        and needed == min)
-  }
-
-  named.map(name => Requirement.share([name], :without_water, min))
-}
-
-fn order_requirements(named: Named) -> List<Requirement> {
-  claim every requirement: Requirement {
-    result.has(requirement)
-      == (requirement is :order(first, next)
-        and any at in 1..named.size { named[at - 1] == first and named[at] == next })
-  }
-
-  List.filled_by(named.size - 1, at => Requirement.order(named[at], named[at + 1]))
 }
 
 fn stage_requirements(profile: Profile) -> List<Requirement> {
@@ -136,10 +92,11 @@ pub fn where_met(pair: Pair, requirement: Requirement) -> Span {
 
   match requirement {
     :accepted => where_accepted(pair)
-    :present(name) => where_positive(pair, :named([name]))
-    :share(named, whole, min) =>
+    :name(:present(name)) => where_positive(pair, :named([name]))
+    :name(:share(named, whole, min)) =>
       where_at_least(pair, times(million, :named(named)), times(min.units, :whole(whole)))
-    :order(first, next) => where_at_least(pair, times(1, :named([first])), times(1, :named([next])))
+    :name(:order(first, next)) =>
+      where_at_least(pair, times(1, :named([first])), times(1, :named([next])))
     :bound(_, limit, bound) =>
       where_positive(pair, :cooked(limit.per)).overlap(where_within(pair, limit, bound))
   }

@@ -1,5 +1,6 @@
 import ./fixtures { batch_of, stew, with_water }
 import ./labels { NameClaim }
+import ./naming { Named, NamingRule }
 
 const calcium = Limit { nutrient: "calcium", unit: :g, per: :dry_weight, min: 12, max: 20 }
 
@@ -35,20 +36,20 @@ fn dinner(named: Named) -> List<Requirement> {
 test "a name needs each ingredient, each share and each pair of neighbours in order" {
   expect dinner(["beef", "rice"]) == [
     :accepted,
-    :present("beef"),
-    :present("rice"),
-    :share(["beef", "rice"], :without_water, 25),
-    :share(["beef"], :without_water, 30),
-    :share(["rice"], :without_water, 30),
-    :share(["beef", "rice"], :with_water, 10),
-    :order("beef", "rice"),
+    :name(:present("beef")),
+    :name(:present("rice")),
+    :name(:share(["beef", "rice"], :without_water, 25)),
+    :name(:share(["beef"], :without_water, 30)),
+    :name(:share(["rice"], :without_water, 30)),
+    :name(:share(["beef", "rice"], :with_water, 10)),
+    :name(:order("beef", "rice")),
   ]
 
   expect dinner(["beef"]) == [
     :accepted,
-    :present("beef"),
-    :share(["beef"], :without_water, 30),
-    :share(["beef"], :with_water, 10),
+    :name(:present("beef")),
+    :name(:share(["beef"], :without_water, 30)),
+    :name(:share(["beef"], :with_water, 10)),
   ]
 }
 
@@ -60,10 +61,10 @@ fn met(recipe: Recipe, requirement: Requirement) -> (Int, Int) {
 }
 
 test "each requirement is met over one run of weights" {
-  expect met(stew(), :present("chicken")) == (1, 100_000_000)
-  expect met(stew(), :present("rice")) == (0, 99_999_999)
-  expect met(stew(), :share(["rice"], :without_water, 3)) == (0, 97_000_000)
-  expect met(stew(), :order("chicken", "rice")) == (50_000_000, 100_000_000)
+  expect met(stew(), :name(:present("chicken"))) == (1, 100_000_000)
+  expect met(stew(), :name(:present("rice"))) == (0, 99_999_999)
+  expect met(stew(), :name(:share(["rice"], :without_water, 3))) == (0, 97_000_000)
+  expect met(stew(), :name(:order("chicken", "rice"))) == (50_000_000, 100_000_000)
   expect met(stew(), :bound("puppy", calcium, :minimum(12))) == (60_000_000, 100_000_000)
   expect met(stew(), :bound("puppy", calcium, :maximum(20))) == (0, 80_000_000)
 }
