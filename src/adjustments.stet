@@ -1,15 +1,13 @@
 // The library's entry point for finding the weights that get a label permitted.
-import ./adjust_rules {
-  Sweep, asks_for, has_right_reasons, has_right_weights, misses_no_weight, passes,
-}
-import ./label_rules { can_be_checked, lists_needed_style }
+import ./adjust_rules { Sweep, has_right_reasons, has_right_weights, misses_no_weight }
+import ./findings { exact_findings, in_steps_of, overlap_of, the_overlap_passes }
+import ./label_rules { can_be_checked }
 import ./labels { Label, LabelVerdict, check_label }
 import ./markets { Market }
 import ./numbers { Amount, Kilograms, Number }
 import ./pair { Pair }
-import ./reasons { Finding, Reason, is_right_finding, reasons_for }
+import ./reasons { Reason, reasons_for }
 import ./recipe { Batch, Ingredient, RecipeError }
-import ./requirements { Requirement, requirements_decide, requirements_of, where_met }
 import ./span { Milligrams, Span }
 
 pub const default_step: Kilograms = 0.001
@@ -161,7 +159,6 @@ fn positions_to_vary(ingredients: [Ingredient], request: Request, against: Size)
   positions
 }
 
-// Each requirement is met by one run of weights, so those that pass are where all the runs overlap.
 fn answer_for(pair: Pair, market: Market, label: Label, request: Request) -> Answer {
   claim if can_be_checked(pair.batch.recipe, market, label) { succeeds }
   claim if succeeds {
@@ -192,98 +189,6 @@ fn answer_for(pair: Pair, market: Market, label: Label, request: Request) -> Ans
 
   beyond = if request.vary is none { [] } else { tried_beyond(pair, market, label, passing, step) }
   :range(range_of(pair, passing, beyond))
-}
-
-// There's a right finding for each of the label's requirements, and no other.
-spec fn are_all_findings(sweep: Sweep, market: Market, label: Label, findings: [Finding]) -> Bool {
-  lists_needed_style(market, sweep.recipe, label)
-    and (every each in findings {
-      asks_for(label, market, sweep.recipe, each.requirement) and is_right_finding(sweep, each)
-    })
-    and every requirement: Requirement {
-      if asks_for(label, market, sweep.recipe, requirement) {
-        any each in findings { each.requirement == requirement }
-      }
-    }
-}
-
-// These are for the smallest step, which tries every milligram.
-fn exact_findings(pair: Pair, market: Market, label: Label) -> List<Finding> {
-  claim if succeeds {
-    not result.is_empty() and are_all_findings(pair.sweep(1), market, label, result)
-  }
-
-  requirements = requirements_of(label, market, pair.batch.recipe)
-  requirements.map(each => exact_finding(pair, each))
-}
-
-fn exact_finding(pair: Pair, requirement: Requirement) -> Finding {
-  claim result.requirement == requirement and is_right_finding(pair.sweep(1), result)
-
-  Finding { requirement, tried: where_met(pair, requirement) }
-}
-
-fn in_steps_of(pair: Pair, exact: Finding, step: Int) -> Finding {
-  require step > 0
-  proved require is_right_finding(pair.sweep(1), exact)
-
-  claim result.requirement == exact.requirement and is_right_finding(pair.sweep(step), result)
-
-  Finding { ..exact, tried: exact.tried.in_steps_of(step) }
-}
-
-spec fn is_overlap(findings: [Finding], span: Span) -> Bool {
-  (every each in findings {
-    each.tried.least <= span.least and each.tried.most >= span.most
-  })
-    and (any each in findings { each.tried.least == span.least })
-    and any each in findings { each.tried.most == span.most }
-}
-
-fn overlap_of(findings: [Finding]) -> Span {
-  require not findings.is_empty()
-
-  claim is_overlap(findings, result)
-
-  var span = findings[0].tried
-  for finding in findings { span = span.overlap(finding.tried) }
-  span
-}
-
-proof fn the_overlap_passes(
-  sweep: Sweep,
-  market: Market,
-  label: Label,
-  findings: [Finding],
-  overlap: Span,
-) {
-  require are_all_findings(sweep, market, label, findings) and is_overlap(findings, overlap)
-
-  claim every weight: Int {
-    if sweep.tries(weight) {
-      passes(sweep.at(weight), market, label) == overlap.has(weight)
-    }
-  } by {
-    findings_decide(sweep, market, label, findings, weight)
-  }
-}
-
-proof fn findings_decide(
-  sweep: Sweep,
-  market: Market,
-  label: Label,
-  findings: [Finding],
-  weight: Int,
-) {
-  require are_all_findings(sweep, market, label, findings) and sweep.tries(weight)
-
-  claim passes(sweep.at(weight), market, label) == every each in findings { each.tried.has(weight) }
-
-  requirements_decide(label, market, sweep.at(weight))
-  prove every requirement: Requirement {
-    asks_for(label, market, sweep.at(weight), requirement)
-      == asks_for(label, market, sweep.recipe, requirement)
-  }
 }
 
 fn range_of(pair: Pair, passing: Span, take beyond: List<Trial>) -> Range {

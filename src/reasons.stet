@@ -1,25 +1,10 @@
 // Says why no tried weight of a pair gets a label permitted.
-import ./adjust_rules {
-  Sweep, accounts_for, has_real_gaps, is_never_met, is_true, rule_out_every_weight, satisfies,
-}
+import ./adjust_rules { accounts_for, has_real_gaps, is_never_met, is_true, rule_out_every_weight }
+import ./findings { Finding, is_right_finding }
 import ./numbers { Amount, Number }
 import ./nutrition { Gap, gaps_in }
 import ./pair { Pair }
 import ./requirements { Requirement }
-import ./span { Span }
-
-// `tried` runs from the least tried weight that meets the requirement to the greatest.
-pub data Finding { requirement: Requirement, tried: Span }
-
-pub spec fn is_right_finding(sweep: Sweep, finding: Finding) -> Bool {
-  (finding.tried.is_empty()
-      or (sweep.tries(finding.tried.least) and sweep.tries(finding.tried.most)))
-    and every weight: Int {
-      if sweep.tries(weight) {
-        finding.tried.has(weight) == satisfies(sweep.at(weight), finding.requirement)
-      }
-    }
-}
 
 pub data Reason {
   requirement: Requirement,
