@@ -253,12 +253,13 @@ test "adjust's range, or its reasons, match trying every weight" (
               outcome: food.outcome(weight, market, label),
             })
       }
-      :no_weight(reasons, finer) => {
+      :no_weight(reasons, at_smallest_step) => {
         expect passing.is_empty()
         expect_reasons(food, tried, requirements(dinner, limits), reasons)
         for weight in 0..=total {
           expect food.passes(weight, market, label)
-            == (finer is some(range) and range.least.varied <= Number(weight) <= range.most.varied)
+            == (at_smallest_step is some(range)
+              and range.least.varied <= Number(weight) <= range.most.varied)
         }
       }
     }

@@ -1,7 +1,7 @@
 // What it means for a weight to be tried and to pass, in exact arithmetic. The claims on the code
 // refer to these definitions, which deliberately share no helper with it. A weight is the varied
 // ingredient's, in milligrams.
-import ./adjustments { Answer, Weights }
+import ./adjustments { Answer, Range, Weights }
 import ./label_rules { has_all_claims, rule_of_style }
 import ./labels { Label }
 import ./life_stages { Limit, Profile }
@@ -118,14 +118,24 @@ pub spec fn Sweep.at(self, weight: Int) -> Recipe {
   reweighed(@recipe, @varied, @against, weight)
 }
 
-// A tried weight passes exactly if it's in the answer's range.
+// This deliberately isn't taken from the code's `smallest_step`, which is proved to agree with it.
+pub spec fn Sweep.at_smallest_step(self) -> Sweep {
+  one_milligram = 1
+  Sweep { ..self, step: one_milligram }
+}
+
 pub spec fn has_right_weights(sweep: Sweep, market: Market, label: Label, answer: Answer) -> Bool {
+  is_right_range(sweep, market, label, if answer is :range(range) { range } else { none })
+}
+
+// A tried weight passes exactly if there's a range, and it's in it.
+pub spec fn is_right_range(sweep: Sweep, market: Market, label: Label, found: Range?) -> Bool {
   (every weight: Int {
     if sweep.tries(weight) {
-      passes(sweep.at(weight), market, label) == is_in_range(answer, weight)
+      passes(sweep.at(weight), market, label) == (found is some(range) and is_within(range, weight))
     }
   })
-    and (if answer is :range(range) {
+    and (if found is some(range) {
       range.least.varied <= range.most.varied
         and is_tried(sweep, range.least)
         and is_tried(sweep, range.most)
@@ -135,7 +145,11 @@ pub spec fn has_right_weights(sweep: Sweep, market: Market, label: Label, answer
 }
 
 pub spec fn is_in_range(answer: Answer, weight: Int) -> Bool {
-  answer is :range(range) and range.least.varied.units <= weight <= range.most.varied.units
+  answer is :range(range) and is_within(range, weight)
+}
+
+spec fn is_within(range: Range, weight: Int) -> Bool {
+  range.least.varied.units <= weight <= range.most.varied.units
 }
 
 spec fn is_tried(sweep: Sweep, weights: Weights) -> Bool {
@@ -144,11 +158,10 @@ spec fn is_tried(sweep: Sweep, weights: Weights) -> Bool {
       == pair_total(sweep.recipe, sweep.varied, sweep.against)
 }
 
-// An answer with no range gives the one that a step of a milligram finds, exactly if there is one.
+// An answer with no range gives the one that the smallest step finds, exactly if there is one.
 pub spec fn misses_no_weight(sweep: Sweep, market: Market, label: Label, answer: Answer) -> Bool {
-  :no_weight(_, finer) = answer else return true
-  found = if finer is some(range) { Answer.range(range) } else { answer }
-  has_right_weights(Sweep { ..sweep, step: 1 }, market, label, found)
+  :no_weight(_, at_smallest_step) = answer else return true
+  is_right_range(sweep.at_smallest_step(), market, label, at_smallest_step)
 }
 
 // Each reason is true of one of the label's requirements, and together they rule out every weight.

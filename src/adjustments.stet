@@ -1,6 +1,11 @@
 // The library's entry point for finding the weights that get a label permitted.
-import ./adjust_rules { Sweep, has_right_reasons, has_right_weights, misses_no_weight }
-import ./findings { exact_findings, in_steps_of, overlap_of, the_overlap_passes }
+import ./adjust_rules {
+  Sweep, has_right_reasons, has_right_weights, is_right_range, misses_no_weight,
+}
+import ./findings {
+  Finding, are_all_findings, findings_at_smallest_step, in_steps_of, overlap_of, smallest_step,
+  the_overlap_passes,
+}
 import ./label_rules { can_be_checked }
 import ./labels { Label, LabelVerdict, check_label }
 import ./markets { Market }
@@ -11,7 +16,6 @@ import ./recipe { Batch, Ingredient, RecipeError }
 import ./span { Milligrams, Span }
 
 pub const default_step: Kilograms = 0.001
-pub const smallest_step: Kilograms = 0.000001
 
 pub data Request {
   against: Text,       // The name of the ingredient that makes up the difference.
@@ -36,8 +40,8 @@ pub data Adjustment { varied: Size, against: Size, answer: Answer }
 
 pub type Answer =
   | range(Range)
-  // `finer` is the range that the smallest step finds, if any, with nothing in its `beyond`.
-  | no_weight(reasons: List<Reason>, finer: Range?)
+  // The smallest step may find weights that a larger one jumps over. Its range has no `beyond`.
+  | no_weight(reasons: List<Reason>, at_smallest_step: Range?)
 
 pub data Range {
   least: Weights,
@@ -107,6 +111,8 @@ pub fn adjust(batch: Batch, market: Market, label: Label, request: Request) -> L
     }
   }
 
+  // Only its failure is wanted, so that what `label` refuses is refused here in the same words.
+  // The verdict is on the recipe's own weights, which needn't be among the tried ones.
   _ = check_label(batch, market, label)
   against = position_of(batch.recipe.ingredients, request.against)
   var adjustments = List<Adjustment>()
@@ -174,21 +180,31 @@ fn answer_for(pair: Pair, market: Market, label: Label, request: Request) -> Ans
   }
 
   step = request.step.units
-  exact = exact_findings(pair, market, label)
-  findings = exact.map(each => in_steps_of(pair, each, step))
+  at_smallest_step = findings_at_smallest_step(pair, market, label)
+  findings = at_smallest_step.map(each => in_steps_of(pair, each, step))
   passing = overlap_of(findings)
   proof the_overlap_passes(pair.sweep(step), market, label, findings, passing)
   if passing.is_empty() {
-    finest = overlap_of(exact)
-
-    // The same holds at the smallest step, which may find weights that this one jumps over.
-    proof the_overlap_passes(pair.sweep(1), market, label, exact, finest)
-    finer = if finest.is_empty() { none } else { range_of(pair, finest, []) }
-    return :no_weight(reasons_for(pair, step, findings), finer)
+    return :no_weight(
+      reasons_for(pair, step, findings),
+      range_at_smallest_step(pair, market, label, at_smallest_step),
+    )
   }
 
   beyond = if request.vary is none { [] } else { tried_beyond(pair, market, label, passing, step) }
   :range(range_of(pair, passing, beyond))
+}
+
+// Returns none if no weight passes even there.
+fn range_at_smallest_step(pair: Pair, market: Market, label: Label, findings: [Finding]) -> Range? {
+  spec sweep = pair.sweep(smallest_step.units)
+  proved require not findings.is_empty() and are_all_findings(sweep, market, label, findings)
+
+  claim is_right_range(sweep, market, label, result)
+
+  passing = overlap_of(findings)
+  proof the_overlap_passes(sweep, market, label, findings, passing)
+  if passing.is_empty() { none } else { range_of(pair, passing, []) }
 }
 
 fn range_of(pair: Pair, passing: Span, take beyond: List<Trial>) -> Range {

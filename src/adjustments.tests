@@ -37,8 +37,8 @@ test "a range has the least and the most tried weights that pass" {
 }
 
 test "with no range, the answer has the one that the smallest step finds" {
-  expect answer(stew(), for_puppies, 50) is :no_weight(_, finer)
-    and finer == Range { ..range(stew(), for_puppies, smallest_step), beyond: [] }
+  expect answer(stew(), for_puppies, 50) is :no_weight(_, at_smallest_step)
+    and at_smallest_step == Range { ..range(stew(), for_puppies, smallest_step), beyond: [] }
 }
 
 test "the weights beyond a range are judged, if they're tried" {

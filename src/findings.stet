@@ -4,9 +4,13 @@ import ./adjust_rules { Sweep, asks_for, passes, satisfies }
 import ./label_rules { lists_needed_style }
 import ./labels { Label }
 import ./markets { Market }
+import ./numbers { Kilograms }
 import ./pair { Pair }
 import ./requirements { Requirement, requirements_decide, requirements_of, where_met }
 import ./span { Span }
+
+// No two weights differ by less, so this step tries them all, and a larger one tries some of those.
+pub const smallest_step: Kilograms = 0.000001
 
 // `tried` runs from the least tried weight that meets the requirement to the greatest.
 pub data Finding { requirement: Requirement, tried: Span }
@@ -22,7 +26,12 @@ pub spec fn is_right_finding(sweep: Sweep, finding: Finding) -> Bool {
 }
 
 // There's a right finding for each of the label's requirements, and no other.
-spec fn are_all_findings(sweep: Sweep, market: Market, label: Label, findings: [Finding]) -> Bool {
+pub spec fn are_all_findings(
+  sweep: Sweep,
+  market: Market,
+  label: Label,
+  findings: [Finding],
+) -> Bool {
   lists_needed_style(market, sweep.recipe, label)
     and (every each in findings {
       asks_for(label, market, sweep.recipe, each.requirement) and is_right_finding(sweep, each)
@@ -34,29 +43,31 @@ spec fn are_all_findings(sweep: Sweep, market: Market, label: Label, findings: [
     }
 }
 
-// These are for the smallest step, which tries every milligram.
-pub fn exact_findings(pair: Pair, market: Market, label: Label) -> List<Finding> {
+pub fn findings_at_smallest_step(pair: Pair, market: Market, label: Label) -> List<Finding> {
   claim if succeeds {
-    not result.is_empty() and are_all_findings(pair.sweep(1), market, label, result)
+    not result.is_empty()
+      and are_all_findings(pair.sweep(smallest_step.units), market, label, result)
   }
 
   requirements = requirements_of(label, market, pair.batch.recipe)
-  requirements.map(each => exact_finding(pair, each))
+  requirements.map(each => finding_at_smallest_step(pair, each))
 }
 
-fn exact_finding(pair: Pair, requirement: Requirement) -> Finding {
-  claim result.requirement == requirement and is_right_finding(pair.sweep(1), result)
+fn finding_at_smallest_step(pair: Pair, requirement: Requirement) -> Finding {
+  claim result.requirement == requirement
+    and is_right_finding(pair.sweep(smallest_step.units), result)
 
   Finding { requirement, tried: where_met(pair, requirement) }
 }
 
-pub fn in_steps_of(pair: Pair, exact: Finding, step: Int) -> Finding {
+// Narrows a finding at the smallest step to the weights that a larger one tries.
+pub fn in_steps_of(pair: Pair, finding: Finding, step: Int) -> Finding {
   require step > 0
-  proved require is_right_finding(pair.sweep(1), exact)
+  proved require is_right_finding(pair.sweep(smallest_step.units), finding)
 
-  claim result.requirement == exact.requirement and is_right_finding(pair.sweep(step), result)
+  claim result.requirement == finding.requirement and is_right_finding(pair.sweep(step), result)
 
-  Finding { ..exact, tried: exact.tried.in_steps_of(step) }
+  Finding { ..finding, tried: finding.tried.in_steps_of(step) }
 }
 
 spec fn is_overlap(findings: [Finding], span: Span) -> Bool {

@@ -1,6 +1,6 @@
 // Harm that must never happen, stated about the library's own functions without restating its
 // rules. What water can't do is in water_guarantees.stet.
-import ./adjust_rules { Sweep, is_in_range, passes }
+import ./adjust_rules { is_in_range, passes }
 import ./adjustments { Adjustment, Request, adjust, sweep_of }
 import ./assessments { assess }
 import ./label_rules { can_be_checked }
@@ -171,7 +171,7 @@ pub proof fn a_permitted_weight_is_never_kept_back(
   weight: Int,
   mixed: Batch,
 ) {
-  spec every_milligram = Sweep { ..sweep_of(batch, request, adjustment), step: 1 }
+  spec every_milligram = sweep_of(batch, request, adjustment).at_smallest_step()
 
   require every_milligram.tries(weight)
   require identical(mixed.recipe, every_milligram.at(weight))
@@ -180,8 +180,8 @@ pub proof fn a_permitted_weight_is_never_kept_back(
     if check_label(mixed, market, label) returns verdict and verdict.is_permitted() {
       match adjustment.answer {
         :range(_) => true
-        :no_weight(_, finer) =>
-          finer is some(range) and range.least.varied.units <= weight <= range.most.varied.units
+        :no_weight(_, at_smallest_step) => at_smallest_step is some(range)
+          and range.least.varied.units <= weight <= range.most.varied.units
       }
     }
   }

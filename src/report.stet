@@ -1,8 +1,9 @@
 // Words the library's verdicts for people to read.
 import printf
 import unicode
-import ./adjustments { Adjustment, Range, Trial, smallest_step }
+import ./adjustments { Adjustment, Range, Trial }
 import ./assessments { Assessment }
+import ./findings { smallest_step }
 import ./labels { LabelVerdict }
 import ./life_stages { Limit, NutrientBlocker, StageVerdict, StageVerdicts }
 import ./naming { NameBlocker, NameVerdict, Whole, in_words }
@@ -206,9 +207,9 @@ fn adjustment_text(batch: Batch, adjustment: Adjustment) -> Text {
       line("{varied}: {varied_weights(range)}, with {rest} of {against}")
         + range.beyond.map(trial_text).join("")
     }
-    :no_weight(reasons, finer) => {
+    :no_weight(reasons, at_smallest_step) => {
       var points = reasons.map(no_weight_reason)
-      if finer is some(range) {
+      if at_smallest_step is some(range) {
         points.push("a step of {number_text(smallest_step)} kg finds {varied_weights(range)}")
       }
 
