@@ -74,15 +74,9 @@ proof fn the_misses_are_the_blockers(
   claim every blocker in blockers { really_blocks(ingredients, rule, named, blocker) }
   claim omits_no_blocker(ingredients, rule, named, blockers)
 
-  prove blockers.is_empty() == every need in needs { meets_need(ingredients, need) } by {
-    if not blockers.is_empty() {
-      prove any need in needs { reports(ingredients, need, blockers[0]) }
-    }
-  }
+  prove blockers.is_empty() == every need in needs { meets_need(ingredients, need) }
 
   needs_decide_a_name(ingredients, rule, named)
-  prove earns_name(ingredients, rule, named)
-    == every need in needs { meets_need(ingredients, need) }
   prove every name in named {
     named_weight(ingredients, [name]) > 0 or blockers.has(:absent(name))
   } by {
@@ -100,7 +94,6 @@ proof fn the_misses_are_the_blockers(
     higher = if rule.min_share > rule.min_share_each { rule.min_share } else { rule.min_share_each }
     prove needs.has(:share(named, :without_water, higher))
     prove is_met_or_listed(ingredients, named, :without_water, higher, blockers)
-    prove named == [named[0]]
   } else {
     prove needs.has(:share(named, :without_water, rule.min_share))
     prove every name in named {
