@@ -29,7 +29,7 @@ pub fn Fraction.compare(self, number: Number) -> Int {
 
 // Prints up to three decimal places, or six if it's below 1, as a trace nutrient may be.
 pub fn Fraction.text(self, rounding: Round = :half_even) -> Text {
-  places = if @compare(1) < 0 { 6 } else { 3 }
+  places = if @numerator.compare(@denominator) < 0 { 6 } else { 3 }
   scaled = @numerator.mul_int(Int(10).pow(places)).div_rounded(@denominator, rounding)
     else panic("the denominator is positive")
   digits = scaled.decimal().pad_start(places + 1, '0')
